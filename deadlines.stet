@@ -1,0 +1,1 @@
+// Predicts which of a drive's queued commands will miss their deadlines.
