@@ -1,0 +1,59 @@
+// The service times that one bucket has seen, in which old completions count for less and less.
+
+pub const bin_count = 416
+type BinIndex = Int where 0 <= it < bin_count
+
+// Each decay step keeps 127/128 of a weight, which halves it in about 88 steps.
+const decay_divisor = 128
+
+// What a completion weighs when it arrives. It's large so that rounding doesn't hurry the decay.
+pub const fresh_weight = 1 << 16
+
+// At the limit, a decay step takes away as much as a completion adds.
+pub type Weight = u32 where it <= fresh_weight * decay_divisor
+
+// Each bin has a narrow range of service times. It keeps their weighted mean, so that a bin's width
+// doesn't become a bias that adds up along a queue. The arrays are apart so that decay vectorizes.
+pub type Histogram {
+  pub readonly weights: [Weight; bin_count] = [0; bin_count],
+  pub readonly mean_nanos: [u64; bin_count] = [0; bin_count],
+  pub readonly has_history: Bool = false,
+}
+
+pub fn Histogram.new() -> Histogram { Histogram {} }
+
+// Makes every earlier completion count for a little less, and adds this one.
+pub fn Histogram.record(edit self, nanos: u64) {
+  @decay()
+
+  bin = bin_for(nanos)
+  @mean_nanos[bin] = mean_with(@mean_nanos[bin], @weights[bin], nanos)
+  @weights[bin] += fresh_weight
+  @has_history = true
+}
+
+fn Histogram.decay(edit self) {
+  claim every bin in 0..bin_count { @weights[bin] <= old @weights[bin] }
+
+  for bin in 0..bin_count { @weights[bin] = decayed(@weights[bin]) }
+}
+
+// This rounds down, so a weight reaches 0 in the end.
+fn decayed(weight: Weight) -> Weight { weight * (decay_divisor - 1) / decay_divisor }
+
+// Returns a bin's mean once a fresh completion has joined it.
+fn mean_with(mean: u64, weight: Weight, nanos: u64) -> u64 {
+  claim min(mean, nanos) <= result <= max(mean, nanos)
+
+  u64((i128(mean) * weight + i128(nanos) * fresh_weight) / (weight + fresh_weight))
+}
+
+// There are 16 bins for each doubling from 1024 ns to about 69 s, so none is over 6.25% wide. Times
+// outside that range share the first or the last bin, whose mean still counts them in full.
+fn bin_for(nanos: u64) -> BinIndex {
+  doublings = nanos.bit_width() - 11
+  if doublings < 0 { return 0 }
+
+  sixteenths = Int((nanos >> (doublings + 6)) & 15)
+  min(doublings * 16 + sixteenths, bin_count - 1)
+}
