@@ -32,6 +32,30 @@ pub fn Histogram.record(edit self, nanos: u64) {
   @has_history = true
 }
 
+pub const quantile_count = 1024
+
+// Service times that are all equally likely, shortest first.
+pub type Quantiles = [u64; quantile_count]
+
+// Gives each bin a share of the quantiles that's in proportion to its weight.
+pub fn Histogram.quantiles(self) -> Quantiles {
+  require @has_history
+
+  total = @weights.sum(weight => Int(weight))
+  var quantiles = [u64(0); quantile_count], weight_so_far = 0, start = 0
+  for bin, weight in @weights {
+    if weight == 0 { continue }
+
+    // Rounding the running total, and not each share, keeps the errors from adding up.
+    weight_so_far += weight
+    end = (weight_so_far * quantile_count + total / 2) / total
+    quantiles[start..end].fill(@mean_nanos[bin])
+    start = end
+  }
+
+  quantiles
+}
+
 fn Histogram.decay(edit self) {
   claim every bin in 0..bin_count { @weights[bin] <= old @weights[bin] }
 

@@ -38,3 +38,42 @@ test "each bin starts where the one before it ends" {
   expect bin_for(0) == 0
   expect bin_for(u64.max_value()) == bin_count - 1
 }
+
+test "one completion fills every quantile" {
+  var histogram = Histogram()
+  histogram.record(700)
+  expect histogram.quantiles().all(nanos => nanos == 700)
+}
+
+// The model keeps every completion, and works out its weight from its age.
+fn share_of(wanted: u64, history: [u64]) -> F64 {
+  var matching = 0.0, total = 0.0
+  for index, nanos in history {
+    weight = (127.0 / 128.0).powi(history.size - 1 - index)
+    total += weight
+    if nanos == wanted { matching += weight }
+  }
+
+  matching / total
+}
+
+table Speed | nanos: u64 {
+  cached    | 90_000
+  seeking   | 8_000_000
+  stalled   | 2_000_000_000
+}
+
+test "quantiles are shared out by decayed weight" (first: Speed, runs: List<(Speed, u8)>) {
+  var history: List<u64> = [first.nanos]
+  for (speed, length) in runs { history.grow_by(length, speed.nanos) }
+
+  var histogram = Histogram()
+  for nanos in history { histogram.record(nanos) }
+
+  quantiles = histogram.quantiles()
+  expect quantiles.is_sorted()
+  for speed in Speed.all {
+    count = quantiles.count(nanos => nanos == speed.nanos)
+    expect F64(count).is_near(1024.0 * share_of(speed.nanos, history), 1.5)
+  }
+}
