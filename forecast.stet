@@ -1,0 +1,55 @@
+// Plays a queue through in many scenarios at once, to see when each command might finish.
+//
+// A mean and a variance would be quicker, but a drive's times aren't shaped like a bell. One long
+// stall would inflate the variance, and pull every chance toward a half.
+
+import random
+import ./histogram { Quantiles, quantile_count }
+
+const certain = 10_000
+
+// A chance, in parts in ten thousand.
+pub type Chance = u16 where it <= certain
+
+const scenario_count = quantile_count
+
+// When the drive will have finished the commands so far, in each scenario.
+pub type Forecast { pub readonly finish_times: [u64; scenario_count] }
+
+pub fn Forecast.new(now: u64) -> Forecast { Forecast { finish_times: [now; scenario_count] } }
+
+// Adds the command at `position` in the queue, which takes one of its quantiles in each scenario.
+pub fn Forecast.serve(edit self, quantiles: Quantiles, position: Size) {
+  // An odd stride visits every quantile once, so the first command's forecast is exact. Each
+  // position deals them in a different order, as if the commands' times were independent.
+  hash = u64(position) *% golden_ratio
+  stride = Int(hash >> 54) | 1
+  offset = Int(hash >> 44)
+
+  for scenario in 0..scenario_count {
+    nanos = quantiles[shuffled_indexes[(offset + scenario * stride) % quantile_count]]
+
+    // A time past the clock's end misses every deadline but the very last, which means "never".
+    @finish_times[scenario] = @finish_times[scenario].saturating_add(nanos)
+  }
+}
+
+// Returns the chance that the last command served finishes after `deadline`.
+pub fn Forecast.miss_chance(self, deadline: u64) -> Chance {
+  misses = @finish_times.count(finish => finish > deadline)
+  u16(misses * certain / scenario_count)
+}
+
+// Multiplying by 2^64 divided by the golden ratio spreads neighboring numbers far apart.
+const golden_ratio: u64 = 0x9e37_79b9_7f4a_7c15
+
+type QuantileIndex = u16 where it < quantile_count
+
+const shuffled_indexes = shuffle_indexes()
+
+fn shuffle_indexes() -> [QuantileIndex; quantile_count] {
+  var indexes: [QuantileIndex; quantile_count] = [0; quantile_count], rng = random.new(1)
+  for index in 0..quantile_count { indexes[index] = u16(index) }
+  rng.shuffle(edit indexes)
+  indexes
+}
