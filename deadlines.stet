@@ -1,1 +1,81 @@
 // Predicts which of a drive's queued commands will miss their deadlines.
+//
+// Sizes are in bytes, seek distances in 512-byte sectors, and times in nanoseconds.
+
+import ./buckets { Bucket }
+import ./estimates { Estimates }
+import ./forecast { Chance, Forecast }
+
+// A command that the drive has finished.
+pub data Completion {
+  bytes: u64,
+  seek_sectors: u64,
+  // How long the drive worked on it, without its wait in the queue.
+  service_nanos: u64,
+}
+
+// A read or a write that's waiting for the drive.
+pub data Command {
+  bytes: u64,
+  // How far it is from the command ahead of it, or from the head if it's the first.
+  seek_sectors: u64,
+  // When it has to be finished, in nanoseconds on the same clock as `now`. The largest u64 means
+  // that it has no deadline.
+  deadline: u64,
+}
+
+// One command's entry in a ranking.
+pub data Risk {
+  // The command's index in the queue.
+  position: Size,
+  deadline: u64,
+  // Its chance of missing that deadline, in parts in ten thousand.
+  chance: Chance,
+}
+
+// No completion has been recorded, so there's nothing to predict from.
+pub data NoHistory {}
+
+NoHistory is Shown {
+  fn text(self) -> Text { "no completions have been recorded yet" }
+}
+
+// What's known of one drive's service times.
+pub type Predictor { estimates: Estimates }
+
+// Makes a predictor that has no history.
+export fn Predictor.new() -> Predictor { Predictor { estimates: Estimates() } }
+
+// Learns from one completion. Earlier ones of a like size and distance then count for a little
+// less.
+export fn Predictor.record(edit self, completion: Completion) {
+  bucket = Bucket.of(completion.bytes, completion.seek_sectors)
+  @estimates.record(bucket, completion.service_nanos)
+}
+
+// Ranks a queue that the drive will serve in order, one command at a time, starting at `now`. The
+// likeliest to miss comes first. A tie goes to the earlier deadline, and then the earlier position.
+export fn Predictor.rank(self, queue: [Command], now: u64) -> List<Risk> fails NoHistory {
+  var risks = @assess(queue, now)
+  risks.sort_with(is_riskier)
+  risks
+}
+
+// Returns each command's risk, in the queue's order.
+fn Predictor.assess(self, queue: [Command], now: u64) -> List<Risk> fails NoHistory {
+  var forecast = Forecast(now), risks = List<Risk>()
+  for position, command in queue {
+    bucket = Bucket.of(command.bytes, command.seek_sectors)
+    forecast.serve(@estimates.quantiles(bucket) else fail NoHistory {}, position)
+    deadline = command.deadline
+    risks.push(Risk { position, deadline, chance: forecast.miss_chance(deadline) })
+  }
+
+  risks
+}
+
+fn is_riskier(a: Risk, b: Risk) -> Bool {
+  if a.chance != b.chance { return a.chance > b.chance }
+  if a.deadline != b.deadline { return a.deadline < b.deadline }
+  a.position < b.position
+}

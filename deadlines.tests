@@ -1,0 +1,92 @@
+import sim
+
+const millisecond: u64 = 1_000_000
+
+// Records completions of 4 KiB commands that needed no seek.
+fn Predictor.record_small(edit self, milliseconds: u64, times: Int = 1) {
+  for _ in 0..times {
+    @record(Completion { bytes: 4096, seek_sectors: 0, service_nanos: milliseconds * millisecond })
+  }
+}
+
+fn small(due_milliseconds: u64) -> Command {
+  Command { bytes: 4096, seek_sectors: 0, deadline: due_milliseconds * millisecond }
+}
+
+// Returns the ranking as pairs of a position and a chance.
+fn Predictor.ranked(self, queue: [Command], now: u64 = 0) -> List<(Int, Int)> {
+  @rank(queue, now).map(risk => (Int(risk.position), Int(risk.chance)))
+}
+
+test "with no history, only an empty queue can be ranked" {
+  expect Predictor().rank([], 0).is_empty()
+  expect Predictor().rank([small(5)], 0) fails NoHistory {}
+}
+
+test "a command waits for those ahead of it" {
+  var predictor = Predictor()
+  predictor.record_small(10)
+  queue = [small(25), small(25), small(25)]
+  expect predictor.ranked(queue) == [(2, 10_000), (0, 0), (1, 0)]
+  expect predictor.ranked(queue, now: 6 * millisecond) == [(1, 10_000), (2, 10_000), (0, 0)]
+}
+
+test "size and distance each choose the estimate" {
+  var predictor = Predictor()
+  predictor.record_small(1)
+  predictor.record(Completion { bytes: 1 << 20, seek_sectors: 0, service_nanos: 6 * millisecond })
+  predictor.record(Completion {
+    bytes: 4096,
+    seek_sectors: 1 << 30,
+    service_nanos: 9 * millisecond,
+  })
+
+  expect predictor.ranked([small(5)]) == [(0, 0)]
+  expect predictor.ranked([Command { ..small(5), bytes: 1 << 20 }]) == [(0, 10_000)]
+  expect predictor.ranked([Command { ..small(7), bytes: 1 << 20 }]) == [(0, 0)]
+  expect predictor.ranked([Command { ..small(7), seek_sectors: 1 << 30 }]) == [(0, 10_000)]
+}
+
+test "equal chances are ranked by deadline, and then by position" {
+  var predictor = Predictor()
+  predictor.record_small(1)
+  expect predictor.ranked([small(90), small(70), small(90), small(80)])
+    == [(1, 0), (3, 0), (0, 0), (2, 0)]
+}
+
+test "when the drive slows down, the old times fade" {
+  var predictor = Predictor()
+  predictor.record_small(1, times: 5000)
+  predictor.record_small(10, times: 88)
+  expect predictor.ranked([small(5)]) == [(0, 4980)]
+
+  predictor.record_small(10, times: 1000)
+  expect predictor.ranked([small(5)]) == [(0, 10_000)]
+}
+
+test "one long stall doesn't make every command look risky" {
+  var predictor = Predictor()
+  predictor.record_small(1, times: 5000)
+  predictor.record_small(30_000)
+  expect predictor.ranked([small(2)]) == [(0, 78)]
+}
+
+test "a later deadline never moves a command up the ranking" (
+  times: List<u8>,
+  due: List<u8>,
+  delay: u8,
+) {
+  var predictor = Predictor()
+  for time in times + [20] { predictor.record_small(time) }
+
+  var queue = (due + [40]).map(time => small(time))
+  position = Sim.below(queue.size)
+  before = predictor.rank(queue, 0)
+  queue[position].deadline += delay * millisecond
+  after = predictor.rank(queue, 0)
+
+  place_before = before.find_where(risk => risk.position == position) else panic("it's missing")
+  place_after = after.find_where(risk => risk.position == position) else panic("it's missing")
+  expect place_after >= place_before
+  expect after[place_after].chance <= before[place_before].chance
+}
