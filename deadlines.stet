@@ -2,17 +2,11 @@
 //
 // Sizes are in bytes, seek distances in 512-byte sectors, and times in nanoseconds.
 
+import system
 import ./buckets { Bucket }
 import ./estimates { Estimates }
 import ./forecast { Chance, Forecast }
-
-// A command that the drive has finished.
-pub data Completion {
-  bytes: u64,
-  seek_sectors: u64,
-  // How long the drive worked on it, without its wait in the queue.
-  service_nanos: u64,
-}
+import ./history { Completion, LoadError }
 
 // A read or a write that's waiting for the drive.
 pub data Command {
@@ -45,6 +39,14 @@ pub type Predictor { estimates: Estimates }
 
 // Makes a predictor that has no history.
 export fn Predictor.new() -> Predictor { Predictor { estimates: Estimates() } }
+
+// Makes a predictor from a history file. Each line has a completion's size, seek distance and
+// service time, with spaces between them, and the oldest comes first.
+export fn Predictor.load(path: Str) waits -> Predictor fails LoadError {
+  var predictor = Predictor()
+  history.each_completion(system.any_path(path), completion => predictor.record(completion))
+  predictor
+}
 
 // Learns from one completion. Earlier ones of a like size and distance then count for a little
 // less.

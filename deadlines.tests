@@ -1,4 +1,5 @@
 import sim
+import system { FakeDisk }
 
 const millisecond: u64 = 1_000_000
 
@@ -89,4 +90,16 @@ test "a later deadline never moves a command up the ranking" (
   place_after = after.find_where(risk => risk.position == position) else panic("it's missing")
   expect place_after >= place_before
   expect after[place_after].chance <= before[place_before].chance
+}
+
+test "loading a file is the same as recording its lines" (completions: List<Completion>)
+    with Fs, Disk, FileInfo, FileControl = FakeDisk.new() {
+  var recorded = Predictor(), contents = ""
+  for completion in completions {
+    recorded.record(completion)
+    contents.add("{completion.bytes} {completion.seek_sectors} {completion.service_nanos}\n")
+  }
+
+  Fs.files["history"] = contents.into_bytes()
+  expect Predictor.load("history") == recorded
 }

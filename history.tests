@@ -1,0 +1,55 @@
+import system { FakeDisk }
+
+with Fs, Disk, FileInfo, FileControl = FakeDisk.new()
+
+fn completions_in(path: Path) -> List<Completion> {
+  var completions = List<Completion>()
+  each_completion(path, completion => completions.push(completion))
+  completions
+}
+
+fn read_back(contents: [u8]) -> List<Completion> {
+  Fs.files["history"] = copy contents
+  completions_in("history")
+}
+
+test "what's written is read back in order" (completions: List<Completion>) {
+  lines = completions.map(each => "{each.bytes} {each.seek_sectors} {each.service_nanos}\n")
+  expect read_back(lines.join("")) == completions
+}
+
+test "comments, blank lines, tabs, CR LF and no last newline are all accepted" {
+  expect read_back("# bytes sectors ns\r\n\r\n 1\t2  3 \r\n  # more\n \t\n4 5 6") == [
+    Completion { bytes: 1, seek_sectors: 2, service_nanos: 3 },
+    Completion { bytes: 4, seek_sectors: 5, service_nanos: 6 },
+  ]
+}
+
+test "a bad line is refused by its number" {
+  line =
+    each("1", "1 2", "1 2 3 4", "1 -2 3", "1 2 3.5", "1,2,3", "x 2 3", "1 2 18446744073709551616")
+  expect read_back("# header\n1 2 3\n\n{line}\n1 2 3\n") fails :bad_line(4)
+}
+
+test "any bytes are either read or refused as a bad line" (contents: List<u8>) {
+  _ = read_back(contents) catch error { expect error is :bad_line(_) }
+}
+
+test "a missing file is told apart from one that can't be read" {
+  expect completions_in("absent") fails :missing("absent")
+
+  Fs.files["folder/history"] = []
+  expect completions_in("folder") fails :unreadable(_)
+}
+
+test "a failing disk never passes for a shorter history" {
+  Fs.files["history"] = copy "4096 0 100000\n".repeat(10_000).bytes
+  simulate(() => {
+    completions = completions_in("history") catch error {
+      expect error is :unreadable(_)
+      return
+    }
+
+    expect completions.size == 10_000
+  })
+}
