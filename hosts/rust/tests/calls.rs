@@ -1,0 +1,76 @@
+//! Calls the built library as a scheduler would.
+
+use std::{sync::RwLock, thread};
+use stet_deadlines::{stet, Command, Completion, LoadError, Predictor};
+
+fn load(path: &str) -> Result<Predictor, stet::Error<LoadError>> {
+    stet::block_on(Predictor::load(path))
+}
+
+fn completion(service_nanos: u64) -> Completion {
+    Completion { bytes: 4096, seek_sectors: 0, service_nanos }
+}
+
+fn command(deadline: u64) -> Command {
+    Command { bytes: 4096, seek_sectors: 0, deadline }
+}
+
+fn ranked(predictor: &Predictor, queue: &[Command], now: u64) -> Vec<(usize, u16)> {
+    predictor.rank(queue, now).unwrap().iter().map(|risk| (risk.position, risk.chance)).collect()
+}
+
+#[test]
+fn a_loaded_history_ranks_a_queue() {
+    let predictor = load("history.txt").unwrap();
+    let queue = [command(1_000_000), command(100_000)];
+    assert_eq!(ranked(&predictor, &queue, 0), [(1, 10_000), (0, 0)]);
+}
+
+#[test]
+fn each_failure_arrives_as_its_own_type() {
+    use stet::Error::Failed;
+
+    assert!(matches!(load("absent.txt"), Err(Failed(LoadError::Missing { .. }))));
+    assert!(matches!(load("src"), Err(Failed(LoadError::Unreadable { .. }))));
+    assert!(matches!(load("Cargo.toml"), Err(Failed(LoadError::BadLine { line_number: 1 }))));
+    assert!(matches!(Predictor::new().unwrap().rank(&[command(1)], 0), Err(Failed(_))));
+}
+
+#[test]
+fn the_largest_numbers_are_accepted() {
+    const MAX: u64 = u64::MAX;
+
+    let mut predictor = Predictor::new().unwrap();
+    predictor.record(&Completion { bytes: MAX, seek_sectors: MAX, service_nanos: MAX }).unwrap();
+    let queue = [command(MAX), command(MAX - 1)];
+    assert_eq!(ranked(&predictor, &queue, MAX), [(1, 10_000), (0, 0)]);
+}
+
+#[test]
+fn some_threads_record_while_others_rank() {
+    let mut alone = Predictor::new().unwrap();
+    let shared = RwLock::new(Predictor::new().unwrap());
+    for predictor in [&mut alone, &mut shared.write().unwrap()] {
+        predictor.record(&completion(100_000)).unwrap();
+    }
+
+    let queue = [command(150_000)];
+    thread::scope(|scope| {
+        for _ in 0..4 {
+            scope.spawn(|| {
+                for _ in 0..25 {
+                    shared.write().unwrap().record(&completion(200_000)).unwrap();
+                }
+            });
+            scope.spawn(|| {
+                let chances = (0..100).map(|_| ranked(&shared.read().unwrap(), &queue, 0)[0].1);
+                assert!(chances.is_sorted(), "slow completions can only raise the chance");
+            });
+        }
+    });
+
+    for _ in 0..100 {
+        alone.record(&completion(200_000)).unwrap();
+    }
+    assert_eq!(ranked(&shared.read().unwrap(), &queue, 0), ranked(&alone, &queue, 0));
+}
