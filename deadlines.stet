@@ -2,6 +2,9 @@
 //
 // Sizes are in bytes, seek distances in 512-byte sectors, and times in nanoseconds.
 
+// A panic would cost the scheduler all that its predictor has learned.
+must only panic explicitly
+
 import system
 import ./buckets { Bucket }
 import ./estimates { Estimates }
@@ -51,6 +54,10 @@ export fn Predictor.load(path: Str) waits -> Predictor fails LoadError {
 // Learns from one completion. Earlier ones of a like size and distance then count for a little
 // less.
 export fn Predictor.record(edit self, completion: Completion) {
+  claim never allocates
+  claim never frees
+  claim never panics
+
   bucket = Bucket.of(completion.bytes, completion.seek_sectors)
   @estimates.record(bucket, completion.service_nanos)
 }

@@ -19,12 +19,21 @@ pub type Histogram {
   pub readonly mean_nanos: [u64; bin_count] = [0; bin_count],
   pub readonly has_history: Bool = false,
 }
+  claim @has_history == @weights.any(weight => weight > 0)
 
 pub fn Histogram.new() -> Histogram { Histogram {} }
 
 // Makes every earlier completion count for a little less, and adds this one.
 pub fn Histogram.record(edit self, nanos: u64) {
-  @decay()
+  claim @has_history
+
+  // The completion's own bin gains weight, and all that was there before counts for less.
+  claim every bin in 0..bin_count {
+    @weights[bin]
+      == decayed(old @weights[bin]) + if bin == bin_for(nanos) { fresh_weight } else { 0 }
+  }
+
+  decay(edit @weights)
 
   bin = bin_for(nanos)
   @mean_nanos[bin] = mean_with(@mean_nanos[bin], @weights[bin], nanos)
@@ -39,7 +48,7 @@ pub type Quantiles = [u64; quantile_count]
 
 // Gives each bin a share of the quantiles that's in proportion to its weight.
 pub fn Histogram.quantiles(self) -> Quantiles {
-  require @has_history
+  proved require @has_history
 
   total = @weights.sum(weight => Int(weight))
   var quantiles = [u64(0); quantile_count], weight_so_far = 0, start = 0
@@ -56,14 +65,18 @@ pub fn Histogram.quantiles(self) -> Quantiles {
   quantiles
 }
 
-fn Histogram.decay(edit self) {
-  claim every bin in 0..bin_count { @weights[bin] <= old @weights[bin] }
+fn decay(edit weights: [Weight; bin_count]) {
+  claim every bin in 0..bin_count { weights[bin] <= old weights[bin] }
 
-  for bin in 0..bin_count { @weights[bin] = decayed(@weights[bin]) }
+  for bin in 0..bin_count { weights[bin] = decayed(weights[bin]) }
 }
 
 // This rounds down, so a weight reaches 0 in the end.
-fn decayed(weight: Weight) -> Weight { weight * (decay_divisor - 1) / decay_divisor }
+fn decayed(weight: Weight) -> Weight {
+  claim result < weight or result == 0
+
+  weight * (decay_divisor - 1) / decay_divisor
+}
 
 // Returns a bin's mean once a fresh completion has joined it.
 fn mean_with(mean: u64, weight: Weight, nanos: u64) -> u64 {
