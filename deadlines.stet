@@ -65,6 +65,25 @@ export fn Predictor.record(edit self, completion: Completion) {
 // Ranks a queue that the drive will serve in order, one command at a time, starting at `now`. The
 // likeliest to miss comes first. A tie goes to the earlier deadline, and then the earlier position.
 export fn Predictor.rank(self, queue: [Command], now: u64) -> List<Risk> fails NoHistory {
+  claim never panics
+  claim fails == (not queue.is_empty() and not @estimates.has_history())
+
+  claim if succeeds {
+    // Every command is there exactly once, and the riskiest come first.
+    result.size == queue.size
+      and every position in 0..queue.size { result.count(risk => risk.position == position) == 1 }
+      and every place in 1..result.size { result[place - 1].chance >= result[place].chance }
+  }
+
+  // A command that's already late is never called safe.
+  claim if succeeds {
+    every risk in result {
+      risk.position < queue.size
+        and risk.deadline == queue[risk.position].deadline
+        and if risk.deadline < now { risk.chance == 10_000 }
+    }
+  }
+
   var risks = @assess(queue, now)
   risks.sort_with(is_riskier)
   risks
@@ -72,8 +91,19 @@ export fn Predictor.rank(self, queue: [Command], now: u64) -> List<Risk> fails N
 
 // Returns each command's risk, in the queue's order.
 fn Predictor.assess(self, queue: [Command], now: u64) -> List<Risk> fails NoHistory {
+  claim fails == (not queue.is_empty() and not @estimates.has_history())
+  claim if succeeds {
+    result.size == queue.size and every position, risk in result {
+      risk.position == position
+        and risk.deadline == queue[position].deadline
+        and if risk.deadline < now { risk.chance == 10_000 }
+    }
+  }
+
   var forecast = Forecast(now), risks = List<Risk>()
   for position, command in queue {
+    invariant every finish in forecast.finish_times { finish >= now }
+
     bucket = Bucket.of(command.bytes, command.seek_sectors)
     forecast.serve(@estimates.quantiles(bucket) else fail NoHistory {}, position)
     deadline = command.deadline

@@ -14,12 +14,20 @@ pub fn Estimates.new() -> Estimates {
 }
 
 pub fn Estimates.record(edit self, bucket: Bucket, nanos: u64) {
+  claim @has_history()
+
   @histograms[index_of(bucket)].record(nanos)
+}
+
+pub spec fn Estimates.has_history(self) -> Bool {
+  @histograms.any(histogram => histogram.has_history)
 }
 
 // Returns the likely service times of a command in this bucket. A bucket with no history borrows
 // from the nearest one that has some, so this is none only if nothing has been recorded at all.
 pub fn Estimates.quantiles(self, bucket: Bucket) -> Quantiles? {
+  claim (result is not none) == @has_history()
+
   @histograms[try @nearest_with_history(index_of(bucket))].quantiles()
 }
 

@@ -20,6 +20,10 @@ pub fn Forecast.new(now: u64) -> Forecast { Forecast { finish_times: [now; scena
 
 // Adds the command at `position` in the queue, which takes one of its quantiles in each scenario.
 pub fn Forecast.serve(edit self, quantiles: Quantiles, position: Size) {
+  claim every scenario in 0..scenario_count {
+    @finish_times[scenario] >= old @finish_times[scenario]
+  }
+
   // An odd stride visits every quantile once, so the first command's forecast is exact. Each
   // position deals them in a different order, as if the commands' times were independent.
   hash = u64(position) *% golden_ratio

@@ -53,6 +53,9 @@ pub fn Histogram.quantiles(self) -> Quantiles {
   total = @weights.sum(weight => Int(weight))
   var quantiles = [u64(0); quantile_count], weight_so_far = 0, start = 0
   for bin, weight in @weights {
+    invariant weight_so_far == @weights[..bin].sum(each => Int(each))
+    invariant start == (weight_so_far * quantile_count + total / 2) / total
+
     if weight == 0 { continue }
 
     // Rounding the running total, and not each share, keeps the errors from adding up.
