@@ -5,6 +5,8 @@
 // A panic would cost the scheduler all that its predictor has learned.
 must only panic explicitly
 
+part ranking_proofs
+
 import system
 import ./buckets { Bucket }
 import ./estimates { Estimates }
@@ -20,6 +22,8 @@ pub data Command {
   // that it has no deadline.
   deadline: u64,
 }
+
+fn Command.bucket(self) -> Bucket { Bucket.of(@bytes, @seek_sectors) }
 
 // One command's entry in a ranking.
 pub data Risk {
@@ -84,6 +88,9 @@ export fn Predictor.rank(self, queue: [Command], now: u64) -> List<Risk> fails N
     }
   }
 
+  // The ranking is the commands' own risks, and none is behind a safer one.
+  claim if succeeds { is_ranking_of(result, @risks_of(queue, now)) }
+
   var risks = @assess(queue, now)
   risks.sort_with(is_riskier)
   risks
@@ -100,12 +107,15 @@ fn Predictor.assess(self, queue: [Command], now: u64) -> List<Risk> fails NoHist
     }
   }
 
+  claim if succeeds { result == @risks_of(queue, now) }
+
   var forecast = Forecast(now), risks = List<Risk>()
   for position, command in queue {
     invariant every finish in forecast.finish_times { finish >= now }
+    invariant forecast == @forecast_of(queue, position, now)
+    invariant every index, risk in risks { risk == @risk_of(queue, index, now) }
 
-    bucket = Bucket.of(command.bytes, command.seek_sectors)
-    forecast.serve(@estimates.quantiles(bucket) else fail NoHistory {}, position)
+    forecast.serve(@estimates.quantiles(command.bucket()) else fail NoHistory {}, position)
     deadline = command.deadline
     risks.push(Risk { position, deadline, chance: forecast.miss_chance(deadline) })
   }

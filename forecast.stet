@@ -38,6 +38,13 @@ pub fn Forecast.serve(edit self, quantiles: Quantiles, position: Size) {
   }
 }
 
+// `serve` in a form that claims can call.
+pub fn Forecast.served(self, quantiles: Quantiles, position: Size) -> Forecast {
+  var next = copy self
+  next.serve(quantiles, position)
+  next
+}
+
 // Returns the chance that the last command served finishes after `deadline`.
 pub fn Forecast.miss_chance(self, deadline: u64) -> Chance {
   misses = @finish_times.count(finish => finish > deadline)
@@ -56,4 +63,10 @@ fn shuffle_indexes() -> [QuantileIndex; quantile_count] {
   for index in 0..quantile_count { indexes[index] = u16(index) }
   rng.shuffle(edit indexes)
   indexes
+}
+
+pub proof fn later_deadline_has_no_higher_chance(forecast: Forecast, sooner: u64, later: u64) {
+  require sooner <= later
+
+  claim forecast.miss_chance(later) <= forecast.miss_chance(sooner)
 }
