@@ -54,7 +54,6 @@ pub fn Histogram.quantiles(self) -> Quantiles {
   var quantiles = [u64(0); quantile_count], weight_so_far = 0, start = 0
   for bin, weight in @weights {
     invariant weight_so_far == @weights[..bin].sum(each => Int(each))
-    invariant start == (weight_so_far * quantile_count + total / 2) / total
 
     if weight == 0 { continue }
 

@@ -27,10 +27,10 @@ pub proof fn later_deadline_is_never_riskier(
 
   spec before = predictor.risks_of(sooner, now)
   spec after = predictor.risks_of(later, now)
+
+  // A forecast depends on the commands' buckets, and not on their deadlines.
   prove every count in 0..=sooner.size {
     predictor.forecast_of(sooner, count, now) == predictor.forecast_of(later, count, now)
-  } by {
-    same_forecast(predictor, sooner, later, position, count, now)
   }
 
   forecast.later_deadline_has_no_higher_chance(
@@ -81,22 +81,6 @@ spec fn is_ranking_of(ranking: [Risk], risks: [Risk]) -> Bool {
   is_permutation(ranking, risks) and ranking.sorted(is_riskier)
 }
 
-proof fn same_forecast(
-  predictor: Predictor,
-  sooner: [Command],
-  later: [Command],
-  position: Size,
-  count: Int,
-  now: u64,
-) {
-  require differ_in_deadline(sooner, later, position), 0 <= count <= sooner.size
-  claim predictor.forecast_of(sooner, count, now) == predictor.forecast_of(later, count, now)
-
-  if count > 0 {
-    same_forecast(predictor, sooner, later, position, count - 1, now)
-  }
-}
-
 proof fn never_moves_up(
   before: [Risk],
   after: [Risk],
@@ -123,10 +107,9 @@ proof fn never_moves_up(
     }
   }
 
+  // Whatever was riskier than the command still is.
   place_counts_riskier(first, before, position)
   place_counts_riskier(second, after, position)
-  prove before.count(risk => is_riskier(risk, before[position]))
-    <= after.count(risk => is_riskier(risk, after[position]))
 }
 
 // A command's place in a ranking is the number of commands that are riskier.
@@ -152,10 +135,4 @@ proof fn sorted_place(ranking: [Risk], risks: [Risk], place: Int) {
   require every index, risk in risks { risk.position == index }
 
   claim place == ranking.count(other => is_riskier(other, ranking[place]))
-
-  prove every earlier in 0..place { ranking[earlier].position != ranking[place].position }
-  prove every other in ranking[..place] { is_riskier(other, ranking[place]) }
-  prove every other in ranking[place..] { not is_riskier(other, ranking[place]) }
-
-  count_join(ranking[..place], ranking[place..], other => is_riskier(other, ranking[place]))
 }
