@@ -16,20 +16,21 @@ const sector_bytes = 512
 
 // Bucket 0 goes up to 512 bytes, and each later one up to twice as many as the one before. The last
 // has every size over 8 MiB.
-pub fn size_bucket(bytes: u64) -> SizeBucket {
+fn size_bucket(bytes: u64) -> SizeBucket {
   if bytes == 0 { return 0 }
   min(((bytes - 1) / sector_bytes).bit_width(), size_bucket_count - 1)
 }
 
 // Bucket 0 is for commands that need no seek, and bucket n starts at 2^(n - 1) sectors. The last
 // has every seek of 128 TiB or more.
-pub fn distance_bucket(sectors: u64) -> DistanceBucket {
+fn distance_bucket(sectors: u64) -> DistanceBucket {
   min(sectors.bit_width(), distance_bucket_count - 1)
 }
 
-pub proof fn buckets_never_decrease(smaller: u64, larger: u64) {
-  require smaller <= larger
+pub proof fn buckets_never_decrease(bytes: u64, sectors: u64, more_bytes: u64, more_sectors: u64) {
+  spec bucket = Bucket.of(bytes, sectors)
+  spec other = Bucket.of(more_bytes, more_sectors)
 
-  claim size_bucket(smaller) <= size_bucket(larger)
-  claim distance_bucket(smaller) <= distance_bucket(larger)
+  claim if bytes <= more_bytes { bucket.size <= other.size }
+  claim if sectors <= more_sectors { bucket.distance <= other.distance }
 }

@@ -45,7 +45,11 @@ NoHistory is Shown {
 pub type Predictor { estimates: Estimates }
 
 // Makes a predictor that has no history.
-export fn Predictor.new() -> Predictor { Predictor { estimates: Estimates() } }
+export fn Predictor.new() -> Predictor {
+  claim not result.estimates.has_history()
+
+  Predictor { estimates: Estimates() }
+}
 
 // Makes a predictor from a history file. Each line has a completion's size, seek distance and
 // service time, with spaces between them, and the oldest comes first.
@@ -61,6 +65,7 @@ export fn Predictor.record(edit self, completion: Completion) {
   claim never allocates
   claim never frees
   claim never panics
+  claim @estimates.has_history()
 
   bucket = Bucket.of(completion.bytes, completion.seek_sectors)
   @estimates.record(bucket, completion.service_nanos)

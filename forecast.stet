@@ -21,7 +21,9 @@ pub fn Forecast.new(now: u64) -> Forecast { Forecast { finish_times: [now; scena
 // Adds the command at `position` in the queue, which takes one of its quantiles in each scenario.
 pub fn Forecast.serve(edit self, quantiles: Quantiles, position: Size) {
   claim every scenario in 0..scenario_count {
-    @finish_times[scenario] >= old @finish_times[scenario]
+    any nanos in quantiles {
+      @finish_times[scenario] == min(old @finish_times[scenario] + nanos, u64.max_value())
+    }
   }
 
   // An odd stride visits every quantile once, so the first command's forecast is exact. Each
