@@ -1,6 +1,7 @@
 // Reads a completion-history file, which has a line such as "4096 81920 6200000" for each command.
 
 import io
+import tasks
 
 // A command that the drive has finished.
 pub data Completion {
@@ -18,6 +19,8 @@ pub type LoadError =
   | unreadable(message: Text)
   // A line, counting from 1, isn't three whole numbers that each fit in a u64.
   | bad_line(line_number: Int)
+  // The call was canceled or ran out of time before the file's end.
+  | canceled
 
 LoadError is Shown {
   fn text(self) -> Text {
@@ -26,20 +29,27 @@ LoadError is Shown {
       :unreadable(message) => "can't read the history file: {message}"
       :bad_line(line_number) =>
         "line {line_number} of the history file isn't a size, a seek distance and a time"
+      :canceled => "reading the history file was canceled"
     }
   }
 }
+
+// Reading a file doesn't yield by itself, so a long one would hold up the caller's other futures.
+const lines_between_yields = 4096
 
 // Calls `visit` with each completion in the file's order. Only a chunk is in memory at a time.
 pub fn each_completion(path: Path, visit: fn(Completion)) fails LoadError {
   var line_number = 0
   io.open(path).each_line(line => {
     line_number += 1
+    if line_number % lines_between_yields == 0 and not tasks.yield_now() { fail LoadError.canceled }
+
     if not is_blank_or_comment(line) {
       visit(parse_line(line) else fail LoadError.bad_line(line_number))
     }
   }) catch io.Error(error) {
     if error.reason is :missing { fail LoadError.missing(error.path) }
+    if error.reason is :canceled { fail LoadError.canceled }
     fail LoadError.unreadable("{error}")
   }
 }

@@ -1,4 +1,5 @@
 import system { FakeDisk }
+import tasks
 
 with Fs, Disk, FileInfo, FileControl = FakeDisk.new()
 
@@ -52,4 +53,11 @@ test "a failing disk never passes for a shorter history" {
 
     expect completions.size == 10_000
   })
+}
+
+test "a read that runs out of time partway is canceled, and doesn't pass for a shorter history" {
+  Fs.files["history"] = copy "4096 0 100000\n".repeat(10_000).bytes
+  expect tasks.within(1s, () => each_completion("history", _ => {
+    _ = tasks.sleep(1ms)
+  })) fails :canceled
 }

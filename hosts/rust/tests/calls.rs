@@ -1,6 +1,6 @@
 //! Calls the built library as a scheduler would.
 
-use std::{sync::RwLock, thread};
+use std::{fs, future::poll_fn, future::Future, path::Path, sync::RwLock, task::Poll, thread};
 use stet_deadlines::{stet, Command, Completion, LoadError, Predictor};
 
 fn load(path: &str) -> Result<Predictor, stet::Error<LoadError>> {
@@ -34,6 +34,22 @@ fn each_failure_arrives_as_its_own_type() {
     assert!(matches!(load("src"), Err(Failed(LoadError::Unreadable { .. }))));
     assert!(matches!(load("Cargo.toml"), Err(Failed(LoadError::BadLine { line_number: 1 }))));
     assert!(matches!(Predictor::new().unwrap().rank(&[command(1)], 0), Err(Failed(_))));
+}
+
+#[test]
+fn a_long_load_lets_other_futures_run_and_can_be_dropped() {
+    let path = Path::new(env!("CARGO_TARGET_TMPDIR")).join("steady_history.txt");
+    fs::write(&path, "4096 0 100000\n".repeat(1_000_000)).unwrap();
+    let name = path.to_str().unwrap();
+
+    let mut abandoned = Box::pin(Predictor::load(name));
+    let first_poll =
+        stet::block_on(poll_fn(|context| Poll::Ready(abandoned.as_mut().poll(context))));
+    assert!(first_poll.is_pending());
+    drop(abandoned);
+
+    assert_eq!(ranked(&load(name).unwrap(), &[command(99_999)], 0), [(0, 10_000)]);
+    fs::remove_file(&path).unwrap();
 }
 
 #[test]
