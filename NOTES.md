@@ -19,3 +19,19 @@
 5. A ranking has every queued command exactly once, riskiest first.
 6. A command whose deadline has already passed is never called safe: its chance is 10000.
 7. Feeding in a completion never allocates, frees or panics, whatever its numbers.
+
+## Other rules
+- A command that finishes exactly at its deadline has met it. A deadline of the largest u64 is never
+  missed.
+- Equal chances are ranked by the earlier deadline, and then by the earlier position.
+- Sizes up to 512 bytes share a bucket, and so do those over 8 MiB. A seek of 0 has its own, and
+  seeks of 2^38 sectors or more share one.
+- A bucket with no history uses the nearest one that has some, counting doublings of size and of
+  distance alike. A tie goes to the larger size, and then the longer seek. The times aren't scaled.
+- A bucket trusts what it has from its first completion, so its early chances tend to be 0 or 10000.
+- The last line of a history file needs no newline. So a line that was cut off inside its last number
+  is read as a shorter time, and one that was cut off earlier fails the load.
+- A missing file is an error of its own, and an empty one gives a predictor with no history.
+- The library never writes the history file. Adding new completions to it is the scheduler's job.
+- A long load yields to the caller's other futures about once a millisecond, but each read of the
+  file blocks the thread that polls it.
