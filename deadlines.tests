@@ -72,6 +72,20 @@ test "one long stall doesn't make every command look risky" {
   expect predictor.ranked([small(2)]) == [(0, 78)]
 }
 
+// Each last command is due one standard deviation before its mean finish, and `exact` is from the
+// binomial distribution.
+test "a chance deep in a queue is near the exact one" {
+  (depth, due, exact) = each((4096, 6120, 8375), (16_384, 24_544, 8394), (65_536, 98_304, 8404))
+  var predictor = Predictor()
+  for index in 0..4000 { predictor.record_small(u64(1 + index % 2)) }
+
+  var queue = List.filled(depth - 1, Command { ..small(0), deadline: u64.max_value() })
+  queue.push(small(u64(due)))
+  (position, chance) = predictor.ranked(queue)[0]
+  expect position == depth - 1
+  expect (chance - exact).abs() <= 300
+}
+
 test "a later deadline never moves a command up the ranking" (
   times: List<u8>,
   due: List<u8>,

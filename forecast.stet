@@ -28,9 +28,9 @@ pub fn Forecast.serve(edit self, quantiles: Quantiles, position: Size) {
 
   // An odd stride visits every quantile once, so the first command's forecast is exact. Each
   // position deals them in a different order, as if the commands' times were independent.
-  hash = u64(position) *% golden_ratio
-  stride = Int(hash >> 54) | 1
-  offset = Int(hash >> 44)
+  bits = random_bits(position)
+  stride = Int(bits >> 54) | 1
+  offset = Int(bits >> 44)
 
   for scenario in 0..scenario_count {
     nanos = quantiles[shuffled_indexes[(offset + scenario * stride) % quantile_count]]
@@ -53,8 +53,12 @@ pub fn Forecast.miss_chance(self, deadline: u64) -> Chance {
   u16(misses * certain / scenario_count)
 }
 
-// Multiplying by 2^64 divided by the golden ratio spreads neighboring numbers far apart.
-const golden_ratio: u64 = 0x9e37_79b9_7f4a_7c15
+// These have to look independent from one position to the next. A multiplicative hash spreads them
+// too evenly, so that in a deep queue every scenario gets nearly the same total.
+fn random_bits(position: Size) -> u64 {
+  var rng = random.stream(1, position)
+  rng.next()
+}
 
 type QuantileIndex = u16 where it < quantile_count
 
