@@ -10,7 +10,7 @@ part ranking_proofs
 import system
 import ./buckets { Bucket }
 import ./estimates { Estimates }
-import ./forecast { Chance, Forecast }
+import ./forecast { Chance, Forecast, rounding_at }
 import ./history { Completion, LoadError }
 
 // A read or a write that's waiting for the drive.
@@ -120,7 +120,8 @@ fn Predictor.assess(self, queue: [Command], now: u64) -> List<Risk> fails NoHist
     invariant forecast == @forecast_of(queue, position, now)
     invariant every index, risk in risks { risk == @risk_of(queue, index, now) }
 
-    forecast.serve(@estimates.quantiles(command.bucket()) else fail NoHistory {}, position)
+    quantiles = @estimates.quantiles(command.bucket(), rounding_at(position)) else fail NoHistory {}
+    forecast.serve(quantiles, position)
     deadline = command.deadline
     risks.push(Risk { position, deadline, chance: forecast.miss_chance(deadline) })
   }

@@ -1,7 +1,7 @@
 // The service-time estimates of a whole drive: one histogram for each bucket.
 
 import ./buckets { Bucket, distance_bucket_count, size_bucket_count }
-import ./histogram { Histogram, Quantiles }
+import ./histogram { Histogram, Quantiles, Rounding }
 
 const bucket_count = size_bucket_count * distance_bucket_count
 type BucketIndex = Int where 0 <= it < bucket_count
@@ -25,10 +25,10 @@ pub spec fn Estimates.has_history(self) -> Bool {
 
 // Returns the likely service times of a command in this bucket. A bucket with no history borrows
 // from the nearest one that has some, so this is none only if nothing has been recorded at all.
-pub fn Estimates.quantiles(self, bucket: Bucket) -> Quantiles? {
+pub fn Estimates.quantiles(self, bucket: Bucket, rounding: Rounding) -> Quantiles? {
   claim (result is not none) == @has_history()
 
-  @histograms[try @nearest_with_history(index_of(bucket))].quantiles()
+  @histograms[try @nearest_with_history(index_of(bucket))].quantiles(rounding)
 }
 
 // A tie goes to the larger size and then the longer seek, which are likely to be the slower.

@@ -1,6 +1,6 @@
 fn bucket(size: Int, distance: Int) -> Bucket { Bucket { size, distance } }
 
-fn Estimates.shortest(self, wanted: Bucket) -> u64? { @quantiles(wanted).map(times => times[0]) }
+fn Estimates.shortest(self, wanted: Bucket) -> u64? { @quantiles(wanted, 0).map(times => times[0]) }
 
 test "there's no estimate until something is recorded" (recorded: Bucket, wanted: Bucket) {
   var estimates = Estimates()

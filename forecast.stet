@@ -4,7 +4,7 @@
 // stall would inflate the variance, and pull every chance toward a half.
 
 import random
-import ./histogram { Quantiles, quantile_count }
+import ./histogram { Quantiles, Rounding, quantile_count, to_nearest }
 
 const certain = 10_000
 
@@ -17,6 +17,12 @@ const scenario_count = quantile_count
 pub type Forecast { pub readonly finish_times: [u64; scenario_count] }
 
 pub fn Forecast.new(now: u64) -> Forecast { Forecast { finish_times: [now; scenario_count] } }
+
+// Returns how to round the quantiles of the command at `position`. If all were rounded alike, the
+// error would add up along a queue, and a stall with under half a quantile would never be drawn.
+pub fn rounding_at(position: Size) -> Rounding {
+  if position == 0 { to_nearest } else { u16.wrap(random_bits(position)) }
+}
 
 // Adds the command at `position` in the queue, which takes one of its quantiles in each scenario.
 pub fn Forecast.serve(edit self, quantiles: Quantiles, position: Size) {

@@ -46,11 +46,17 @@ pub const quantile_count = 1024
 // Service times that are all equally likely, shortest first.
 pub type Quantiles = [u64; quantile_count]
 
-// Gives each bin a share of the quantiles that's in proportion to its weight.
-pub fn Histogram.quantiles(self) -> Quantiles {
+// What's added to a number of quantiles before it's rounded down, in 65536ths.
+pub type Rounding = u16
+pub const to_nearest: Rounding = 1 << 15
+
+// Gives each bin a share of the quantiles that's in proportion to its weight. A share is up to one
+// quantile off, but that averages out over all the roundings.
+pub fn Histogram.quantiles(self, rounding: Rounding = to_nearest) -> Quantiles {
   proved require @has_history
 
   total = @weights.sum(weight => Int(weight))
+  nudge = total * rounding / (1 << 16)
   var quantiles = [u64(0); quantile_count], weight_so_far = 0, start = 0
   for bin, weight in @weights {
     invariant weight_so_far == @weights[..bin].sum(each => Int(each))
@@ -59,7 +65,7 @@ pub fn Histogram.quantiles(self) -> Quantiles {
 
     // Rounding the running total, and not each share, keeps the errors from adding up.
     weight_so_far += weight
-    end = (weight_so_far * quantile_count + total / 2) / total
+    end = (weight_so_far * quantile_count + nudge) / total
     quantiles[start..end].fill(@mean_nanos[bin])
     start = end
   }

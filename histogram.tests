@@ -77,3 +77,20 @@ test "quantiles are shared out by decayed weight" (first: Speed, runs: List<(Spe
     expect F64(count).is_near(1024.0 * share_of(speed.nanos, history), 1.5)
   }
 }
+
+test "a time that's too rare for a quantile gets one under its share of the roundings" {
+  var histogram = Histogram()
+  histogram.repeat(100_000, 2000)
+  histogram.record(9_000_000)
+  histogram.repeat(100_000, 440)
+  expect not histogram.quantiles().has(9_000_000)
+
+  // Its weight is a quarter of a quantile's, less what decay has rounded away.
+  var drawn = 0
+  for rounding in 0..65_536 by 256 {
+    drawn += histogram.quantiles(u16(rounding)).count(nanos => nanos == 9_000_000)
+  }
+
+  share = F64(histogram.weights[bin_for(9_000_000)]) / F64(histogram.weights.sum(each => Int(each)))
+  expect F64(drawn).is_near(256.0 * 1024.0 * share, 1.0)
+}

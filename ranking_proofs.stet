@@ -59,7 +59,8 @@ spec fn Predictor.forecast_of(self, queue: [Command], count: Int, now: u64) -> F
 
   position = Size.of(count - 1) else return Forecast(now)
   command = queue.get(position) else return Forecast(now)
-  quantiles = @estimates.quantiles(command.bucket()) else return Forecast(now)
+  quantiles =
+    @estimates.quantiles(command.bucket(), rounding_at(position)) else return Forecast(now)
   @forecast_of(queue, position, now).served(quantiles, position)
 }
 

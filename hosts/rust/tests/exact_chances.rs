@@ -64,3 +64,19 @@ fn assert_near_exact(history: impl Iterator<Item = bool>) {
 fn fast_and_slow_by_turns() {
     assert_near_exact((0..4000).map(|index| index % 2 == 1));
 }
+
+/// These shares fall between two 1024ths, so a rounding error would add up along the queue.
+#[test]
+fn slow_one_time_in_a_few() {
+    for period in [3, 10, 50] {
+        assert_near_exact((0..4000).map(|index| index % period == 0));
+    }
+}
+
+/// These shares are about 2.5, 0.5 and 0.1 in 1024. A deep queue is still likely to meet one.
+#[test]
+fn one_slow_completion_long_ago() {
+    for age in [150, 360, 550] {
+        assert_near_exact((0..4000).rev().map(|newer| newer == age));
+    }
+}
