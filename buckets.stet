@@ -9,6 +9,12 @@ pub type DistanceBucket = Int where 0 <= it < distance_bucket_count
 pub data Bucket { size: SizeBucket, distance: DistanceBucket }
 
 pub fn Bucket.of(bytes: u64, sectors: u64) -> Bucket {
+  // Each doubling is a bucket, and the first and the last take whatever is beyond them.
+  claim result.size == 0 or bytes > 256 << result.size
+  claim result.size == 15 or bytes <= 512 << result.size
+  claim result.distance == 0 or sectors >= 1 << (result.distance - 1)
+  claim result.distance == 39 or sectors < 1 << result.distance
+
   Bucket { size: size_bucket(bytes), distance: distance_bucket(sectors) }
 }
 
