@@ -67,6 +67,13 @@ export fn Predictor.record(edit self, completion: Completion) {
   claim never panics
   claim @estimates.has_history()
 
+  // A completion changes only its own bucket.
+  claim @estimates.is_after_recording(
+    old @estimates,
+    Bucket.of(completion.bytes, completion.seek_sectors),
+    completion.service_nanos,
+  )
+
   bucket = Bucket.of(completion.bytes, completion.seek_sectors)
   @estimates.record(bucket, completion.service_nanos)
 }

@@ -15,12 +15,29 @@ pub fn Estimates.new() -> Estimates {
 
 pub fn Estimates.record(edit self, bucket: Bucket, nanos: u64) {
   claim @has_history()
+  claim @is_after_recording(old self, bucket, nanos)
 
   @histograms[index_of(bucket)].record(nanos)
 }
 
 pub spec fn Estimates.has_history(self) -> Bool {
   @histograms.any(histogram => histogram.has_history)
+}
+
+pub spec fn Estimates.histogram_of(self, bucket: Bucket) -> Histogram {
+  @histograms[bucket.size * distance_bucket_count + bucket.distance]
+}
+
+// The completion's own bucket has learned from it, and every other is as it was.
+pub spec fn Estimates.is_after_recording(
+  self,
+  before: Estimates,
+  bucket: Bucket,
+  nanos: u64,
+) -> Bool {
+  @histogram_of(bucket) == before.histogram_of(bucket).recorded(nanos) and every other: Bucket {
+    other == bucket or @histogram_of(other) == before.histogram_of(other)
+  }
 }
 
 // Returns the likely service times of a command in this bucket. A bucket with no history borrows

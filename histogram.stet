@@ -41,6 +41,13 @@ pub fn Histogram.record(edit self, nanos: u64) {
   @has_history = true
 }
 
+// `record` in a form that claims can call.
+pub fn Histogram.recorded(self, nanos: u64) -> Histogram {
+  var next = copy self
+  next.record(nanos)
+  next
+}
+
 pub const quantile_count = 1024
 
 // Service times that are all equally likely, shortest first.
