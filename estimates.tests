@@ -43,3 +43,12 @@ test "the longest seek of one size isn't next to the shortest of the next" {
   estimates.record(bucket(4, 5), 200)
   expect estimates.shortest(bucket(4, 0)) == 200
 }
+
+test "a doubling of size counts the same as a doubling of distance" {
+  (size_steps, distance_steps, expected) =
+    each((2, 3, 100), (3, 2, 200), (-2, 3, 100), (3, -2, 200))
+  var estimates = Estimates()
+  estimates.record(bucket(8 + size_steps, 20), 100)
+  estimates.record(bucket(8, 20 + distance_steps), 200)
+  expect estimates.shortest(bucket(8, 20)) == u64(expected)
+}
