@@ -20,6 +20,8 @@ pub type Histogram {
   pub readonly has_history: Bool = false,
 }
   claim @has_history == @weights.any(weight => weight > 0)
+  // However many completions a bin has averaged, its mean is a time that belongs in it.
+  claim every bin in 0..bin_count { @weights[bin] == 0 or is_in_bin(@mean_nanos[bin], bin) }
 
 pub fn Histogram.new() -> Histogram { Histogram {} }
 
@@ -31,6 +33,17 @@ pub fn Histogram.record(edit self, nanos: u64) {
   claim every bin in 0..bin_count {
     @weights[bin]
       == decayed(old @weights[bin]) + if bin == bin_for(nanos) { fresh_weight } else { 0 }
+  }
+
+  // The completion pulls its bin's mean by its share of that bin's weight, and moves no other mean.
+  claim every bin in 0..bin_count {
+    if bin == bin_for(nanos) {
+      earlier_weight = @weights[bin] - fresh_weight
+      @mean_nanos[bin]
+        == (old @mean_nanos[bin] * earlier_weight + nanos * fresh_weight) / @weights[bin]
+    } else {
+      @mean_nanos[bin] == old @mean_nanos[bin]
+    }
   }
 
   decay(edit @weights)
@@ -89,6 +102,7 @@ fn decay(edit weights: [Weight; bin_count]) {
 // This rounds down, so a weight reaches 0 in the end.
 fn decayed(weight: Weight) -> Weight {
   claim result < weight or result == 0
+  claim 0 <= weight * 127 - result * 128 < 128
 
   weight * (decay_divisor - 1) / decay_divisor
 }
@@ -103,9 +117,17 @@ fn mean_with(mean: u64, weight: Weight, nanos: u64) -> u64 {
 // There are 16 bins for each doubling from 1024 ns to about 69 s, so none is over 6.25% wide. Times
 // outside that range share the first or the last bin, whose mean still counts them in full.
 fn bin_for(nanos: u64) -> BinIndex {
+  claim every bin in 0..bin_count { is_in_bin(nanos, bin) == (bin == result) }
+
   doublings = nanos.bit_width() - 11
   if doublings < 0 { return 0 }
 
   sixteenths = Int((nanos >> (doublings + 6)) & 15)
   min(doublings * 16 + sixteenths, bin_count - 1)
 }
+
+spec fn is_in_bin(nanos: u64, bin: BinIndex) -> Bool {
+  (bin == 0 or bin_start(bin) <= nanos) and (bin == bin_count - 1 or nanos < bin_start(bin + 1))
+}
+
+spec fn bin_start(bin: BinIndex) -> Int { (16 + bin % 16) << (6 + bin / 16) }

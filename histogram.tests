@@ -28,6 +28,31 @@ test "a bin's mean leans toward the newer completion" {
   expect histogram.mean_nanos[bin_for(5_000_000)] == 5_012_800
 }
 
+test "one completion moves a full bin's mean only a 128th of the way" {
+  var histogram = Histogram()
+  histogram.repeat(5_000_000, 2000)
+  histogram.record(5_128_000)
+  expect histogram.mean_nanos[bin_for(5_000_000)] == 5_001_000
+}
+
+// Each step rounds a mean down by under 1 ns, and those errors fade as the weights do.
+test "a bin's mean is up to 128 ns below the weighted mean of its completions" (
+  runs: List<(u16, u8)>,
+) {
+  var history: List<u64> = [5_000_000]
+  for (extra, length) in runs { history.grow_by(length, 5_000_000 + u64(extra)) }
+
+  var histogram = Histogram(), sum = 0.0, total = 0.0
+  for index, nanos in history {
+    histogram.record(nanos)
+    weight = (127.0 / 128.0).powi(history.size - 1 - index)
+    sum += weight * F64(nanos)
+    total += weight
+  }
+
+  expect -1.0 < sum / total - F64(histogram.mean_nanos[bin_for(5_000_000)]) < 129.0
+}
+
 test "each bin starts where the one before it ends" {
   for bin in 1..bin_count {
     first = u64(16 + bin % 16) << (6 + bin / 16)
