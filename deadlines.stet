@@ -100,6 +100,23 @@ export fn Predictor.rank(self, queue: [Command], now: u64) -> List<Risk> fails N
     }
   }
 
+  // A command with no deadline never misses it.
+  claim if succeeds {
+    every risk in result {
+      if risk.deadline == u64.max_value() { risk.chance == 0 }
+    }
+  }
+
+  // Equal chances are ranked by the earlier deadline, and then by the earlier position.
+  claim if succeeds {
+    every place in 1..result.size {
+      ahead = result[place - 1]
+      behind = result[place]
+      ahead.chance > behind.chance
+        or (ahead.deadline, ahead.position) < (behind.deadline, behind.position)
+    }
+  }
+
   // The ranking is the commands' own risks, and none is behind a safer one.
   claim if succeeds { is_ranking_of(result, @risks_of(queue, now)) }
 

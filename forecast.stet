@@ -55,8 +55,17 @@ pub fn Forecast.served(self, quantiles: Quantiles, position: Size) -> Forecast {
 
 // Returns the chance that the last command served finishes after `deadline`.
 pub fn Forecast.miss_chance(self, deadline: u64) -> Chance {
+  // It's the share of the scenarios that finish late, rounded down.
+  claim 0 <= @late_count(deadline) * 10_000 - result * 1024 < 1024
+  claim if deadline == u64.max_value() { result == 0 }
+
   misses = @finish_times.count(finish => finish > deadline)
   u16(misses * certain / scenario_count)
+}
+
+// A command that finishes exactly at its deadline has met it.
+pub spec fn Forecast.late_count(self, deadline: u64) -> Int {
+  @finish_times.count(finish => finish > deadline)
 }
 
 // These have to look independent from one position to the next. A multiplicative hash spreads them
