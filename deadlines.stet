@@ -5,12 +5,13 @@
 // A panic would cost the scheduler all that its predictor has learned.
 must only panic explicitly
 
-part ranking_proofs
+part chance_proofs, ranking_proofs
 
 import system
 import ./buckets { Bucket }
 import ./estimates { Estimates }
 import ./forecast { Chance, Forecast, rounding_at }
+import ./histogram { Histogram }
 import ./history { Completion, LoadError }
 
 // A read or a write that's waiting for the drive.

@@ -74,12 +74,15 @@ pub const to_nearest: Rounding = 1 << 15
 // quantile off, but that averages out over all the roundings.
 pub fn Histogram.quantiles(self, rounding: Rounding = to_nearest) -> Quantiles {
   proved require @has_history
+  claim every nanos in result { @shortest() <= nanos <= @longest() }
 
   total = @weights.sum(weight => Int(weight))
   nudge = total * rounding / (1 << 16)
   var quantiles = [u64(0); quantile_count], weight_so_far = 0, start = 0
   for bin, weight in @weights {
     invariant weight_so_far == @weights[..bin].sum(each => Int(each))
+    invariant start == (weight_so_far * quantile_count + nudge) / total
+    invariant every index in 0..start { @shortest() <= quantiles[index] <= @longest() }
 
     if weight == 0 { continue }
 
@@ -91,6 +94,20 @@ pub fn Histogram.quantiles(self, rounding: Rounding = to_nearest) -> Quantiles {
   }
 
   quantiles
+}
+
+// The shortest of the times that still have some weight.
+pub spec fn Histogram.shortest(self) -> u64 {
+  claim every bin in 0..bin_count { @weights[bin] == 0 or result <= @mean_nanos[bin] }
+
+  @mean_nanos[@weights.find_where(weight => weight > 0) else 0]
+}
+
+// The longest of the times that still have some weight.
+pub spec fn Histogram.longest(self) -> u64 {
+  claim every bin in 0..bin_count { @weights[bin] == 0 or result >= @mean_nanos[bin] }
+
+  @mean_nanos[@weights.find_last_where(weight => weight > 0) else 0]
 }
 
 fn decay(edit weights: [Weight; bin_count]) {
