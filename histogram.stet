@@ -1,5 +1,7 @@
 // The service times that one bucket has seen, in which old completions count for less and less.
 
+part histogram_proofs
+
 pub const bin_count = 416
 type BinIndex = Int where 0 <= it < bin_count
 
@@ -75,6 +77,7 @@ pub const to_nearest: Rounding = 1 << 15
 pub fn Histogram.quantiles(self, rounding: Rounding = to_nearest) -> Quantiles {
   proved require @has_history
   claim every nanos in result { @shortest() <= nanos <= @longest() }
+  claim every bin in 0..bin_count { @has_its_share(bin, result, rounding) }
 
   total = @weights.sum(weight => Int(weight))
   nudge = total * rounding / (1 << 16)
@@ -83,6 +86,10 @@ pub fn Histogram.quantiles(self, rounding: Rounding = to_nearest) -> Quantiles {
     invariant weight_so_far == @weights[..bin].sum(each => Int(each))
     invariant start == (weight_so_far * quantile_count + nudge) / total
     invariant every index in 0..start { @shortest() <= quantiles[index] <= @longest() }
+    invariant start == @share_start(bin, rounding)
+    invariant every done in 0..bin {
+      @share_start(done + 1, rounding) <= start and @has_its_share(done, quantiles, rounding)
+    }
 
     if weight == 0 { continue }
 
@@ -95,6 +102,37 @@ pub fn Histogram.quantiles(self, rounding: Rounding = to_nearest) -> Quantiles {
 
   quantiles
 }
+
+// Every quantile in this bin's share is the bin's mean.
+spec fn Histogram.has_its_share(
+  self,
+  bin: BinIndex,
+  quantiles: Quantiles,
+  rounding: Rounding,
+) -> Bool {
+  every index in 0..quantile_count {
+    if @share_start(bin, rounding) <= index < @share_start(bin + 1, rounding) {
+      quantiles[index] == @mean_nanos[bin]
+    }
+  }
+}
+
+spec fn Histogram.share_start(self, bin: Int, rounding: Rounding) -> Int {
+  require 0 <= bin <= bin_count
+
+  quantiles_for(@weights[..bin].sum(weight => Int(weight)), @total_weight(), rounding)
+}
+
+// How many quantiles a part of the total weight gets.
+spec fn quantiles_for(weight: Int, total: Int, rounding: Rounding) -> Int {
+  if total <= 0 {
+    0
+  } else {
+    (weight * quantile_count + total * rounding / (1 << 16)) / total
+  }
+}
+
+pub spec fn Histogram.total_weight(self) -> Int { @weights.sum(weight => Int(weight)) }
 
 // The shortest of the times that still have some weight.
 pub spec fn Histogram.shortest(self) -> u64 {
