@@ -3,6 +3,8 @@
 // A mean and a variance would be quicker, but a drive's times aren't shaped like a bell. One long
 // stall would inflate the variance, and pull every chance toward a half.
 
+part forecast_proofs
+
 import random
 import ./histogram { Quantiles, Rounding, quantile_count, to_nearest }
 
@@ -12,6 +14,7 @@ const certain = 10_000
 pub type Chance = u16 where it <= certain
 
 const scenario_count = quantile_count
+type Scenario = Int where 0 <= it < scenario_count
 
 // When the drive will have finished the commands so far, in each scenario.
 pub type Forecast { pub readonly finish_times: [u64; scenario_count] }
@@ -32,14 +35,14 @@ pub fn Forecast.serve(edit self, quantiles: Quantiles, position: Size) {
     }
   }
 
-  // An odd stride visits every quantile once, so the first command's forecast is exact. Each
-  // position deals them in a different order, as if the commands' times were independent.
-  bits = random_bits(position)
-  stride = Int(bits >> 54) | 1
-  offset = Int(bits >> 44)
+  claim every scenario in 0..scenario_count {
+    nanos = quantiles[Deal.at(position).index_for(scenario)]
+    @finish_times[scenario] == min(old @finish_times[scenario] + nanos, u64.max_value())
+  }
 
+  deal = Deal.at(position)
   for scenario in 0..scenario_count {
-    nanos = quantiles[shuffled_indexes[(offset + scenario * stride) % quantile_count]]
+    nanos = quantiles[deal.index_for(scenario)]
 
     // A time past the clock's end misses every deadline but the very last, which means "never".
     @finish_times[scenario] = @finish_times[scenario].saturating_add(nanos)
@@ -68,6 +71,19 @@ pub spec fn Forecast.late_count(self, deadline: u64) -> Int {
   @finish_times.count(finish => finish > deadline)
 }
 
+// Which quantile a command takes in each scenario. An odd stride visits every quantile once.
+data Deal { offset: QuantileIndex, stride: QuantileIndex } where stride % 2 == 1
+
+// Each position has a deal of its own, as if the commands' times were independent.
+fn Deal.at(position: Size) -> Deal {
+  bits = random_bits(position)
+  Deal { offset: u16((bits >> 44) % quantile_count), stride: u16(bits >> 54) | 1 }
+}
+
+fn Deal.index_for(self, scenario: Scenario) -> QuantileIndex {
+  shuffled.indexes[(Int(@offset) + scenario * @stride) % quantile_count]
+}
+
 // These have to look independent from one position to the next. A multiplicative hash spreads them
 // too evenly, so that in a deep queue every scenario gets nearly the same total.
 fn random_bits(position: Size) -> u64 {
@@ -77,17 +93,14 @@ fn random_bits(position: Size) -> u64 {
 
 type QuantileIndex = u16 where it < quantile_count
 
-const shuffled_indexes = shuffle_indexes()
+type Shuffle { indexes: [QuantileIndex; quantile_count] }
+  claim @indexes.all_distinct(index => index)
 
-fn shuffle_indexes() -> [QuantileIndex; quantile_count] {
+const shuffled = shuffle_indexes()
+
+fn shuffle_indexes() -> Shuffle {
   var indexes: [QuantileIndex; quantile_count] = [0; quantile_count], rng = random.new(1)
   for index in 0..quantile_count { indexes[index] = u16(index) }
   rng.shuffle(edit indexes)
-  indexes
-}
-
-pub proof fn later_deadline_has_no_higher_chance(forecast: Forecast, sooner: u64, later: u64) {
-  require sooner <= later
-
-  claim forecast.miss_chance(later) <= forecast.miss_chance(sooner)
+  Shuffle { indexes }
 }
