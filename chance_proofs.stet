@@ -28,6 +28,57 @@ pub proof fn foregone_outcomes_are_certain(predictor: Predictor, queue: [Command
   }
 }
 
+// To within 11, a chance is at least what it would be if all the commands ahead were at their
+// fastest, and at most what it would be if they were at their slowest.
+pub proof fn chance_follows_the_weights(predictor: Predictor, queue: [Command], now: u64) {
+  claim if predictor.rank(queue, now) returns ranking {
+    every risk in ranking { predictor.is_within_bounds(risk, queue, now) }
+  }
+
+  if predictor.estimates.has_history() {
+    prove every position in 0..queue.size {
+      predictor.is_within_bounds(predictor.risk_of(queue, position, now), queue, now)
+    } by {
+      risk_is_within_bounds(predictor, queue, position, now)
+    }
+  }
+}
+
+// Nothing is ahead of the first command, so its chance is within 11 of its histogram's exact
+// answer.
+pub proof fn first_chance_is_exact(predictor: Predictor, queue: [Command], now: u64) {
+  claim if predictor.rank(queue, now) returns ranking {
+    every risk in ranking {
+      if risk.position == 0 and risk.deadline < u64.max_value() {
+        histogram = predictor.histogram_for(queue[0])
+        total = histogram.total_weight()
+        (risk.chance * total - 10_000 * late_weight(histogram, now, risk.deadline)).abs()
+          < 11 * total
+      }
+    }
+  }
+
+  chance_follows_the_weights(predictor, queue, now)
+}
+
+// The chance is compared with a share of the total weight, so both sides are multiplied by that.
+spec fn Predictor.is_within_bounds(self, risk: Risk, queue: [Command], now: u64) -> Bool {
+  command = queue.get(risk.position) else return false
+  if command.deadline == u64.max_value() { return risk.chance == 0 }
+
+  ahead = queue[..risk.position]
+  histogram = @histogram_for(command)
+  total = histogram.total_weight()
+  least = late_weight(histogram, @soonest_finish(ahead, now), command.deadline)
+  most = late_weight(histogram, @latest_finish(ahead, now), command.deadline)
+  10_000 * least - 11 * total < risk.chance * total < 10_000 * most + 11 * total
+}
+
+// The weight of the times that would make a command late if it began at `start`.
+spec fn late_weight(histogram: Histogram, start: Int, deadline: u64) -> Int {
+  histogram.total_weight() - histogram.weight_within(deadline - start)
+}
+
 spec fn Predictor.histogram_for(self, command: Command) -> Histogram {
   @estimates.histogram_for(command.bucket())
 }
@@ -50,4 +101,36 @@ proof fn scenarios_are_possible(predictor: Predictor, queue: [Command], count: S
   }
 
   if count > 0 { scenarios_are_possible(predictor, queue, count - 1, now) }
+}
+
+proof fn risk_is_within_bounds(predictor: Predictor, queue: [Command], position: Size, now: u64) {
+  require predictor.estimates.has_history(), position < queue.size
+
+  claim predictor.is_within_bounds(predictor.risk_of(queue, position, now), queue, now)
+
+  spec deadline = queue[position].deadline
+  if deadline < u64.max_value() {
+    spec own = predictor.histogram_for(queue[position])
+    spec total = own.total_weight()
+    spec quantiles = own.quantiles(rounding_at(position))
+    spec before = predictor.forecast_of(queue, position, now)
+    spec soonest = predictor.soonest_finish(queue[..position], now)
+    spec latest = predictor.latest_finish(queue[..position], now)
+    spec after = before.served(quantiles, position)
+    prove predictor.forecast_of(queue, position + 1, now) == after
+
+    scenarios_are_possible(predictor, queue, position, now)
+    forecast.long_quantiles_are_late(before, quantiles, position, soonest, deadline)
+    forecast.short_quantiles_are_on_time(before, quantiles, position, latest, deadline)
+    histogram.quantiles_match_weights(own, rounding_at(position), deadline - soonest)
+    histogram.quantiles_match_weights(own, rounding_at(position), deadline - latest)
+
+    spec chance = after.miss_chance(deadline)
+    spec most_on_time = quantiles.count(nanos => nanos <= deadline - soonest)
+    spec fewest_on_time = quantiles.count(nanos => nanos <= deadline - latest)
+    scaling_keeps_order(10_000 * (1024 - most_on_time) - 1024, 1024 * chance, total)
+    scaling_keeps_order(1024 * chance, 10_000 * (1024 - fewest_on_time), total)
+    prove 10_000 * late_weight(own, soonest, deadline) - 11 * total < chance * total
+    prove chance * total < 10_000 * late_weight(own, latest, deadline) + 11 * total
+  }
 }
