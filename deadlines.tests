@@ -86,6 +86,66 @@ test "a chance deep in a queue is near the exact one" {
   expect (chance - exact).abs() <= 300
 }
 
+// Each size takes one of two times, in milliseconds. Its slow time is every `period`th completion.
+table Workload | bytes: u64 | fast: Int | slow: Int | period: Int {
+  cached       | 512        | 0         | 1         | 2
+  seeking      | 65_536     | 1         | 3         | 5
+  stalling     | 1 << 20    | 2         | 9         | 40
+}
+
+fn Workload.slow_share(self) -> F64 {
+  var slow = 0.0, total = 0.0
+  for age in 0..2000 {
+    weight = (127.0 / 128.0).powi(age)
+    total += weight
+    if age % @period == 0 { slow += weight }
+  }
+
+  slow / total
+}
+
+test "chances in a queue of mixed sizes are within 500 of the exact ones" {
+  var predictor = Predictor()
+  for age in reverse 0..2000 {
+    for kind in Workload.all {
+      time = u64(if age % kind.period == 0 { kind.slow } else { kind.fast })
+      predictor.record(Completion {
+        bytes: kind.bytes,
+        seek_sectors: 0,
+        service_nanos: time * millisecond,
+      })
+    }
+  }
+
+  // exactly[n] is the chance that the commands so far take just n milliseconds. Each command is due
+  // at the first time that it meets with a chance of at least `wanted`.
+  wanted = each(0.1, 0.5, 0.9)
+  var exactly: List<F64> = [1.0], queue = List<Command>(), expected = List<F64>()
+  for position in 0..300 {
+    kind = Workload.all[position % 3]
+    slow_share = kind.slow_share()
+    var next = List.filled(exactly.size + kind.slow, 0.0)
+    for time, share in exactly {
+      next[time + kind.fast] += share * (1.0 - slow_share)
+      next[time + kind.slow] += share * slow_share
+    }
+
+    exactly = next
+    var due = 0, on_time = exactly[0]
+    while on_time < wanted {
+      due += 1
+      on_time += exactly[due]
+    }
+
+    queue.push(Command { ..small(u64(due)), bytes: kind.bytes })
+    expected.push(10_000.0 * (1.0 - on_time))
+  }
+
+  for (position, chance) in predictor.ranked(queue) {
+    expect F64(chance).is_near(expected[position], 500.0)
+  }
+}
+
 test "a later deadline never moves a command up the ranking" (
   times: List<u8>,
   due: List<u8>,
