@@ -61,6 +61,37 @@ pub proof fn first_chance_is_exact(predictor: Predictor, queue: [Command], now: 
   chance_follows_the_weights(predictor, queue, now)
 }
 
+// A command that waits behind another, and is due no later, never looks safer than it.
+pub proof fn waiting_is_never_safer(predictor: Predictor, queue: [Command], now: u64) {
+  claim if predictor.rank(queue, now) returns ranking {
+    every ahead in ranking {
+      every behind in ranking {
+        if behind.position > ahead.position and behind.deadline <= ahead.deadline {
+          behind.chance >= ahead.chance
+        }
+      }
+    }
+  }
+
+  if predictor.estimates.has_history() {
+    prove every behind in 0..queue.size {
+      every ahead in 0..behind {
+        queue[behind].deadline > queue[ahead].deadline
+          or predictor.risk_of(queue, behind, now).chance
+            >= predictor.risk_of(queue, ahead, now).chance
+      }
+    } by {
+      finishes_only_grow(predictor, queue, ahead + 1, behind + 1, now)
+      forecast.less_slack_has_no_lower_chance(
+        predictor.forecast_of(queue, ahead + 1, now),
+        queue[ahead].deadline,
+        predictor.forecast_of(queue, behind + 1, now),
+        queue[behind].deadline,
+      )
+    }
+  }
+}
+
 // The chance is compared with a share of the total weight, so both sides are multiplied by that.
 spec fn Predictor.is_within_bounds(self, risk: Risk, queue: [Command], now: u64) -> Bool {
   command = queue.get(risk.position) else return false
@@ -133,4 +164,20 @@ proof fn risk_is_within_bounds(predictor: Predictor, queue: [Command], position:
     prove 10_000 * late_weight(own, soonest, deadline) - 11 * total < chance * total
     prove chance * total < 10_000 * late_weight(own, latest, deadline) + 11 * total
   }
+}
+
+proof fn finishes_only_grow(
+  predictor: Predictor,
+  queue: [Command],
+  fewer: Size,
+  more: Size,
+  now: u64,
+) {
+  require predictor.estimates.has_history(), fewer <= more <= queue.size
+
+  claim every scenario, finish in predictor.forecast_of(queue, fewer, now).finish_times {
+    finish <= predictor.forecast_of(queue, more, now).finish_times[scenario]
+  }
+
+  if fewer < more { finishes_only_grow(predictor, queue, fewer, more - 1, now) }
 }

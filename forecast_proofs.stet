@@ -8,6 +8,19 @@ pub proof fn later_deadline_has_no_higher_chance(forecast: Forecast, sooner: u64
   claim forecast.miss_chance(later) <= forecast.miss_chance(sooner)
 }
 
+pub proof fn less_slack_has_no_lower_chance(
+  first: Forecast,
+  first_deadline: u64,
+  second: Forecast,
+  second_deadline: u64,
+) {
+  require every scenario, finish in first.finish_times { finish <= second.finish_times[scenario] }
+
+  claim if second_deadline <= first_deadline {
+    second.miss_chance(second_deadline) >= first.miss_chance(first_deadline)
+  }
+}
+
 // If every scenario starts a command at `start` or later, then each quantile that's too long from
 // there makes one scenario late.
 pub proof fn long_quantiles_are_late(
