@@ -177,3 +177,23 @@ test "loading a file is the same as recording its lines" (completions: List<Comp
   Fs.files["history"] = contents.into_bytes()
   expect Predictor.load("history") == recorded
 }
+
+test "a file with no completions gives a predictor with no history"
+    with Fs, Disk, FileInfo, FileControl = FakeDisk.new() {
+  Fs.files["history"] = copy each("", "# bytes sectors ns\n\n").bytes
+  expect Predictor.load("history").rank([small(5)], 0) fails NoHistory {}
+}
+
+// Generated histories are too short to reach a yield, or to fill a bucket.
+test "loading a long file loses no line where it yields"
+    with Fs, Disk, FileInfo, FileControl = FakeDisk.new() {
+  var recorded = Predictor(), contents = ""
+  for index in 0..4200 {
+    service_nanos = u64(1000 * index)
+    recorded.record(Completion { bytes: 4096, seek_sectors: 0, service_nanos })
+    contents.add("4096 0 {service_nanos}\n")
+  }
+
+  Fs.files["history"] = contents.into_bytes()
+  expect Predictor.load("history") == recorded
+}

@@ -32,6 +32,11 @@ test "a bad line is refused by its number" {
   expect read_back("# header\n1 2 3\n\n{line}\n1 2 3\n") fails :bad_line(4)
 }
 
+test "a last line that was cut off is a shorter time, or else a bad line" {
+  expect read_back("4096 0 95") == [Completion { bytes: 4096, seek_sectors: 0, service_nanos: 95 }]
+  expect read_back("4096 0 95000\n{each("40", "4096 ", "4096 0", "4096 0 ")}") fails :bad_line(2)
+}
+
 test "any bytes are either read or refused as a bad line" (contents: List<u8>) {
   _ = read_back(contents) catch error { expect error is :bad_line(_) }
 }
@@ -60,4 +65,18 @@ test "a read that runs out of time partway is canceled, and doesn't pass for a s
   expect tasks.within(1s, () => each_completion("history", _ => {
     _ = tasks.sleep(1ms)
   })) fails :canceled
+}
+
+test "a read that's canceled before it starts isn't blamed on the file" {
+  Fs.files["history"] = copy "4096 0 100000\n".bytes
+  expect tasks.within(1s, () => {
+    _ = tasks.sleep(2s)
+    _ = completions_in("history")
+  }) fails :canceled
+}
+
+test "a failure's message says which file or line it was" {
+  expect "{LoadError.missing("drive.txt")}" == "there's no history file at drive.txt"
+  expect "{LoadError.bad_line(7)}"
+    == "line 7 of the history file isn't a size, a seek distance and a time"
 }
