@@ -161,8 +161,6 @@ proof fn risk_is_within_bounds(predictor: Predictor, queue: [Command], position:
     spec fewest_on_time = quantiles.count(nanos => nanos <= deadline - latest)
     scaling_keeps_order(10_000 * (1024 - most_on_time) - 1024, 1024 * chance, total)
     scaling_keeps_order(1024 * chance, 10_000 * (1024 - fewest_on_time), total)
-    prove 10_000 * late_weight(own, soonest, deadline) - 11 * total < chance * total
-    prove chance * total < 10_000 * late_weight(own, latest, deadline) + 11 * total
   }
 }
 

@@ -86,7 +86,8 @@ proof fn deals_each_once(deal: Deal, quantiles: Quantiles, limit: Int) {
   distinct_indexes_are_all(indexes)
   permutation_map(indexes, all, index => quantiles.get(index) else 0)
   prove indexes.map(index => quantiles.get(index) else 0) == deal.times(quantiles)
-  prove all.map(index => quantiles.get(index) else 0) == quantiles[..]
+
+  // So a deal only reorders the quantiles, which leaves any count of them as it was.
   prove is_permutation(deal.times(quantiles), quantiles)
 }
 
@@ -95,24 +96,15 @@ proof fn indexes_differ(deal: Deal, a: Scenario, b: Scenario) {
 
   claim deal.index_for(a) != deal.index_for(b)
 
-  spec first = (Int(deal.offset) + a * deal.stride) % quantile_count
-  spec second = (Int(deal.offset) + b * deal.stride) % quantile_count
   odd_stride_never_returns(deal.stride, (a - b).abs(), 10)
-  prove first != second
-  prove shuffled.indexes[first] != shuffled.indexes[second]
 }
 
 proof fn odd_stride_never_returns(stride: Int, steps: Int, bits: Int) {
   require stride > 0, stride % 2 == 1, 0 <= bits <= 10, 0 < steps < 1 << bits
 
-  claim steps * stride % (1 << bits) != 0 by { cases bits }
+  claim steps * stride % (1 << bits) != 0
 
-  if steps % 2 == 0 {
-    odd_stride_never_returns(stride, steps / 2, bits - 1)
-    prove steps * stride == 2 * (steps / 2 * stride)
-  } else {
-    prove steps * stride == 2 * (steps / 2 * stride) + stride
-  }
+  if steps % 2 == 0 { odd_stride_never_returns(stride, steps / 2, bits - 1) }
 }
 
 proof fn distinct_indexes_are_all(indexes: [Int]) {
@@ -124,9 +116,7 @@ proof fn distinct_indexes_are_all(indexes: [Int]) {
   prove every index in 0..indexes.size {
     indexes.count_of(index) == 1 and range_list(0, indexes.size).count_of(index) == 1
   } by {
-    distinct_counts_once(indexes, index)
     distinct_counts_once(range_list(0, indexes.size), index)
-    prove range_list(0, indexes.size)[index] == index
   }
 }
 

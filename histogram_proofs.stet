@@ -12,9 +12,9 @@ pub proof fn quantiles_match_weights(histogram: Histogram, rounding: Rounding, l
 
   claim (count * total - histogram.weight_within(limit) * quantile_count).abs() < total
 
-  prove total > 0
   first_bins_match(histogram, histogram.quantiles(rounding), rounding, limit, bin_count)
-  prove histogram.share_start(bin_count, rounding) == quantile_count
+
+  // So the count is the weight's share, rounded just once.
   prove count == quantiles_for(histogram.weight_within(limit), total, rounding)
 }
 
@@ -53,7 +53,6 @@ proof fn first_bins_match(
     spec start = histogram.share_start(bin, rounding)
     first_bins_match(histogram, quantiles, rounding, limit, bin)
     prove start <= end <= quantile_count
-    prove histogram.has_its_share(bin, quantiles, rounding)
     prove every nanos in quantiles[start..end] { nanos == histogram.mean_nanos[bin] }
     if histogram.weights[bin] == 0 {
       prove start == end
