@@ -110,8 +110,9 @@ spec fn late_weight(histogram: Histogram, start: Int, deadline: u64) -> Int {
   histogram.total_weight() - histogram.weight_within(deadline - start)
 }
 
+// This doesn't call `Command.bucket`, so that a slip there would break the proofs.
 spec fn Predictor.histogram_for(self, command: Command) -> Histogram {
-  @estimates.histogram_for(command.bucket())
+  @estimates.histogram_for(Bucket.of(command.bytes, command.seek_sectors))
 }
 
 spec fn Predictor.soonest_finish(self, commands: [Command], now: u64) -> Int {
