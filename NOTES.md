@@ -9,6 +9,9 @@
 - **What makes a completion old?** A history line has no timestamp, so age is counted in newer
   completions of the same bucket. A bucket that's seldom used keeps what it knows, and is slow to
   notice that the drive has changed.
+- **Should a chance allow for what the histograms don't know?** It takes them as the truth, so
+  hundreds of commands deep it's surer than the drive warrants (README.md has an example). Slower
+  decay would help with that, but would be slower to notice a change.
 
 ## Rules that must always hold
 1. A chance is a whole number from 0 to 10000.
@@ -19,16 +22,19 @@
 5. A ranking has every queued command exactly once, riskiest first.
 6. A command whose deadline has already passed is never called safe: its chance is 10000.
 7. Feeding in a completion never allocates, frees or panics, whatever its numbers.
+8. A deadline of the largest u64 is never missed: its chance is 0.
+9. A completion changes only its own bucket.
 
 ## Other rules
-- A command that finishes exactly at its deadline has met it. A deadline of the largest u64 is never
-  missed.
+- A command that finishes exactly at its deadline has met it.
 - Equal chances are ranked by the earlier deadline, and then by the earlier position.
 - Sizes up to 512 bytes share a bucket, and so do those over 8 MiB. A seek of 0 has its own, and
   seeks of 2^38 sectors or more share one.
 - A bucket with no history uses the nearest one that has some, counting doublings of size and of
   distance alike. A tie goes to the larger size, and then the longer seek. The times aren't scaled.
 - A bucket trusts what it has from its first completion, so its early chances tend to be 0 or 10000.
+- Times within about 6% of each other are kept as their weighted mean. That's rounded down at each
+  completion, so it can settle up to 128 ns low.
 - The last line of a history file needs no newline. So a line that was cut off inside its last number
   is read as a shorter time, and one that was cut off earlier fails the load.
 - A missing file is an error of its own, and an empty one gives a predictor with no history.

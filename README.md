@@ -46,8 +46,13 @@ Each doubling of size and of seek distance is a bucket, with a histogram of serv
 completion first decays its bucket's weights by 1/128, so a weight halves in about 88 completions.
 `rank` plays the queue through in 1024 scenarios that are drawn from those histograms, and counts
 the ones in which each command is late. So chances come in steps of about 10, and behind the first
-command they can be a few hundred off the histograms' exact answer. The same inputs always give the
-same ranking.
+command they can be a few hundred off the histograms' exact answer, at any depth. The same inputs
+always give the same ranking.
+
+**Deep in a queue, chances are surer than they should be.** A bucket knows about as much as 255
+completions can tell it, and its error adds up over the commands that use it. On a drive that takes
+1 ms or 2 ms at random, a 4,096th command whose true chance was about 1600 got under 10 a quarter of
+the time, and over 8800 another quarter.
 
 A predictor takes about 3 MB, however long its history. On a test with 5 million lines and 65,536
 queued commands, loading or recording took under 0.2 µs a completion, and ranking 1.5 to 3 µs a
@@ -55,22 +60,45 @@ command.
 
 ## What's proved
 
-- A chance is from 0 to 10000.
-- A larger size or a longer seek never lands in a lower bucket.
-- A decay step never raises a weight.
+Learning:
+- A larger size or a longer seek never lands in a lower bucket. Between the first bucket and the
+  last, each doubling has one of its own.
+- A decay step never raises a weight. It keeps 127/128 of it, rounded down.
+- A completion changes its own bucket and no other. There it adds its weight to the bin for its
+  time, and moves that bin's mean by its share of the bin's weight.
+- The Stet code of `record` never allocates, frees or panics.
+
+Ranking:
+- A ranking has every command exactly once, with the highest chance first. A tie goes to the earlier
+  deadline, and then the earlier position.
 - If a command is swapped for one of the same bucket with a later deadline, that one gets no higher
   a chance, and no earlier a place in the ranking.
-- A ranking has every command exactly once, with the highest chance first.
-- A command whose deadline is before `now` gets 10000.
 - `rank` never panics, and fails only if there's no history and the queue isn't empty.
-- The Stet code of `record` never allocates, frees or panics.
+
+Chances, where a histogram's times are the means of its bins that have weight:
+- A chance is from 0 to 10000.
+- A command is predicted from its own bucket, or if that has no history, from the nearest that has.
+- A deadline before `now` gets 10000, and the largest `u64` gets 0. The next three are about every
+  deadline but that largest one.
+- A command gets 10000 if it's late even when it and all ahead of it take their shortest times, and
+  0 if it's on time even when they take their longest.
+- The first command's chance is within 11 of its histogram's exact answer.
+- To within 11, a later command's chance lies between the exact answer if all ahead of it take their
+  shortest times, and the one if they take their longest. That range widens quickly along a queue,
+  and where a chance falls in it is only tested.
+- A command never gets a lower chance than one that's ahead of it and is due no sooner.
+
+The proofs assume that memory doesn't run out.
 
 ## What's only tested
 
-- Reading the file, where the buckets' edges are, and borrowing for a bucket that has no history.
-- That the chances are accurate. They're compared with exact probabilities, and with a simulated
-  hard disk, where each tenth of the range is within 300 of the real miss rate. No real drive has
-  been tried.
+- That the scenarios treat commands as independent, which is what makes a chance accurate behind the
+  first command. Chances are within 500 of the exact ones along queues of 65,536 commands of one
+  bucket, for seven mixes of two times, and of 300 commands of three buckets. The scenarios are a
+  sample, so another history could be a little further off.
+- That the histograms predict a drive. On a simulated hard disk with queues of 16, each tenth of the
+  range is within 300 of the real miss rate. No real drive has been tried.
+- Reading the file, and that loading it is the same as recording its lines.
 - The calls from Rust, including that `record` doesn't allocate there. A thread's first call of the
   library may allocate, so make one beforehand on a thread that mustn't.
 
