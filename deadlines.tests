@@ -65,6 +65,19 @@ test "when the drive slows down, the old times fade" {
   expect predictor.ranked([small(5)]) == [(0, 10_000)]
 }
 
+test "a fast drive that slows down a little is noticed" {
+  var predictor = Predictor()
+  for service_nanos in [u64(10_300), 10_420] {
+    for _ in 0..2000 {
+      predictor.record(Completion { bytes: 4096, seek_sectors: 0, service_nanos })
+    }
+  }
+
+  // The last of these finishes at 32 * 10_420 = 333_440.
+  queue = List.filled(32, Command { ..small(0), deadline: 330_000 })
+  expect predictor.ranked(queue)[0] == (31, 10_000)
+}
+
 test "one long stall doesn't make every command look risky" {
   var predictor = Predictor()
   predictor.record_small(1, times: 5000)
