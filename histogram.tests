@@ -35,10 +35,8 @@ test "one completion moves a full bin's mean only a 128th of the way" {
   expect histogram.mean_nanos[bin_for(5_000_000)] == 5_001_000
 }
 
-// Each step rounds a mean down by under 1 ns, and those errors fade as the weights do.
-test "a bin's mean is up to 128 ns below the weighted mean of its completions" (
-  runs: List<(u16, u8)>,
-) {
+// Any error here is multiplied by the length of a queue.
+test "a bin's mean is the weighted mean of its completions, to about 1 ns" (runs: List<(u16, u8)>) {
   var history: List<u64> = [5_000_000]
   for (extra, length) in runs { history.grow_by(length, 5_000_000 + u64(extra)) }
 
@@ -50,7 +48,20 @@ test "a bin's mean is up to 128 ns below the weighted mean of its completions" (
     total += weight
   }
 
-  expect -1.0 < sum / total - F64(histogram.mean_nanos[bin_for(5_000_000)]) < 129.0
+  expect -1.0 < sum / total - F64(histogram.mean_nanos[bin_for(5_000_000)]) < 1.5
+}
+
+test "whatever came before, a steady time is all that's left in the end" (
+  steady: u32,
+  earlier_runs: List<(i16, u8)>,
+) {
+  var histogram = Histogram()
+  for (offset, length) in earlier_runs {
+    histogram.repeat(u64(max(Int(steady) + offset, 0)), length)
+  }
+
+  histogram.repeat(steady, 2000)
+  expect histogram.quantiles().all(nanos => nanos == steady)
 }
 
 test "each bin starts where the one before it ends" {
