@@ -33,8 +33,7 @@
 - A bucket with no history uses the nearest one that has some, counting doublings of size and of
   distance alike. A tie goes to the larger size, and then the longer seek. The times aren't scaled.
 - A bucket trusts what it has from its first completion, so its early chances tend to be 0 or 10000.
-- Times within about 6% of each other are kept as their weighted mean. That's rounded down at each
-  completion, so it can settle up to 128 ns low.
+- Times within about 6% of each other are kept as their weighted mean, to about 1 ns.
 - The last line of a history file needs no newline. So a line that was cut off inside its last number
   is read as a shorter time, and one that was cut off earlier fails the load.
 - A missing file is an error of its own, and an empty one gives a predictor with no history.

@@ -54,7 +54,7 @@ completions can tell it, and its error adds up over the commands that use it. On
 1 ms or 2 ms at random, a 4,096th command whose true chance was about 1600 got under 10 a quarter of
 the time, and over 8800 another quarter.
 
-A predictor takes about 3 MB, however long its history. On a test with 5 million lines and 65,536
+A predictor takes about 3.5 MB, however long its history. On a test with 5 million lines and 65,536
 queued commands, loading or recording took under 0.2 µs a completion, and ranking 1.5 to 3 µs a
 command.
 

@@ -14,11 +14,17 @@ pub const fresh_weight = 1 << 16
 // At the limit, a decay step takes away as much as a completion adds.
 pub type Weight = u32 where it <= fresh_weight * decay_divisor
 
+// A mean is worked out in 256ths of a nanosecond. One completion moves it as little as a 128th of
+// the way, so in whole nanoseconds it would stop far short, and a queue multiplies that error.
+const parts_per_nano = 256
+type FineTime = i128 where 0 <= it < (1 << 64) * parts_per_nano
+
 // Each bin has a narrow range of service times. It keeps their weighted mean, so that a bin's width
 // doesn't become a bias that adds up along a queue. The arrays are apart so that decay vectorizes.
 pub type Histogram {
   pub readonly weights: [Weight; bin_count] = [0; bin_count],
   pub readonly mean_nanos: [u64; bin_count] = [0; bin_count],
+  mean_parts: [u8; bin_count] = [0; bin_count],
   pub readonly has_history: Bool = false,
 }
   claim @has_history == @weights.any(weight => weight > 0)
@@ -41,17 +47,28 @@ pub fn Histogram.record(edit self, nanos: u64) {
   claim every bin in 0..bin_count {
     if bin == bin_for(nanos) {
       earlier_weight = @weights[bin] - fresh_weight
-      @mean_nanos[bin]
-        == (old @mean_nanos[bin] * earlier_weight + nanos * fresh_weight) / @weights[bin]
+      @fine_mean(bin)
+        == ((old self).fine_mean(bin) * earlier_weight + fine_time(nanos) * fresh_weight)
+          / @weights[bin]
     } else {
-      @mean_nanos[bin] == old @mean_nanos[bin]
+      @fine_mean(bin) == (old self).fine_mean(bin)
+    }
+  }
+
+  // Rounding never leaves a mean stuck: unless it's already this time, it gets closer.
+  claim every bin in 0..bin_count {
+    if bin == bin_for(nanos) and old @mean_nanos[bin] != nanos {
+      (@fine_mean(bin) - fine_time(nanos)).abs()
+        < ((old self).fine_mean(bin) - fine_time(nanos)).abs()
     }
   }
 
   decay(edit @weights)
 
   bin = bin_for(nanos)
-  @mean_nanos[bin] = mean_with(@mean_nanos[bin], @weights[bin], nanos)
+  mean = mean_with(join_parts(@mean_nanos[bin], @mean_parts[bin]), @weights[bin], fine_time(nanos))
+  @mean_nanos[bin] = u64(mean / parts_per_nano)
+  @mean_parts[bin] = u8(mean % parts_per_nano)
   @weights[bin] += fresh_weight
   @has_history = true
 }
@@ -163,10 +180,19 @@ fn decayed(weight: Weight) -> Weight {
 }
 
 // Returns a bin's mean once a fresh completion has joined it.
-fn mean_with(mean: u64, weight: Weight, nanos: u64) -> u64 {
-  claim min(mean, nanos) <= result <= max(mean, nanos)
+fn mean_with(mean: FineTime, weight: Weight, time: FineTime) -> FineTime {
+  claim min(mean, time) <= result <= max(mean, time)
 
-  u64((i128(mean) * weight + i128(nanos) * fresh_weight) / (weight + fresh_weight))
+  (mean * weight + time * fresh_weight) / (weight + fresh_weight)
+}
+
+// A time counts as the middle of its nanosecond, so that a mean's whole part is the nearest one.
+fn fine_time(nanos: u64) -> FineTime { join_parts(nanos, parts_per_nano / 2) }
+
+fn join_parts(nanos: u64, parts: u8) -> FineTime { i128(nanos) * parts_per_nano + parts }
+
+spec fn Histogram.fine_mean(self, bin: BinIndex) -> Int {
+  @mean_nanos[bin] * 256 + @mean_parts[bin]
 }
 
 // There are 16 bins for each doubling from 1024 ns to about 69 s, so none is over 6.25% wide. Times
