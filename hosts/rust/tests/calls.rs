@@ -52,6 +52,25 @@ fn a_long_load_lets_other_futures_run_and_can_be_dropped() {
     fs::remove_file(&path).unwrap();
 }
 
+/// A file that was given its space in advance reads as zeros, with no newline among them.
+#[test]
+fn a_huge_line_is_refused_without_holding_it_in_memory() {
+    let path = Path::new(env!("CARGO_TARGET_TMPDIR")).join("preallocated_history.txt");
+    fs::write(&path, "4096 0 100000\n").unwrap();
+    fs::File::options().write(true).open(&path).unwrap().set_len(256 << 20).unwrap();
+
+    for (name, line) in [(path.to_str().unwrap(), 2), ("/dev/zero", 1)] {
+        let limits = stet::Limits::new().memory(16 << 20);
+        match stet::block_on(limits.over(Predictor::load(name))).err() {
+            Some(stet::Error::Failed(LoadError::BadLine { line_number })) => {
+                assert_eq!(line_number, line)
+            }
+            other => panic!("{name} gave {other:?}"),
+        }
+    }
+    fs::remove_file(&path).unwrap();
+}
+
 #[test]
 fn the_largest_numbers_are_accepted() {
     const MAX: u64 = u64::MAX;
