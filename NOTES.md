@@ -36,6 +36,7 @@
 - Times within about 6% of each other are kept as their weighted mean, to about 1 ns.
 - The last line of a history file needs no newline. So a line that was cut off inside its last number
   is read as a shorter time, and one that was cut off earlier fails the load.
+- A line of over 1 MiB is a bad line, even if it's a comment.
 - A missing file is an error of its own, and an empty one gives a predictor with no history.
 - The library never writes the history file. Adding new completions to it is the scheduler's job.
 - A long load yields to the caller's other futures about once a millisecond, but each read of the

@@ -17,7 +17,7 @@ pub type LoadError =
   | missing(path: Text)
   // The file couldn't be opened or read. The message has its path and the reason.
   | unreadable(message: Text)
-  // A line, counting from 1, isn't three whole numbers that each fit in a u64.
+  // A line, counting from 1, isn't three whole numbers that each fit in a u64, or is over 1 MiB.
   | bad_line(line_number: Int)
   // The call was canceled or ran out of time before the file's end.
   | canceled
@@ -37,10 +37,13 @@ LoadError is Shown {
 // Reading a file doesn't yield by itself, so a long one would hold up the caller's other futures.
 const lines_between_yields = 4096
 
+// This is ample for a comment. With no limit, a file of zeros would be read into memory whole.
+const max_line_bytes = 1 << 20
+
 // Calls `visit` with each completion in the file's order. Only a chunk is in memory at a time.
 pub fn each_completion(path: Path, visit: fn(Completion)) fails LoadError {
   var line_number = 0
-  io.open(path).each_line(line => {
+  io.open(path).each_line(max_line_bytes, line => {
     line_number += 1
     if line_number % lines_between_yields == 0 and not tasks.yield_now() { fail LoadError.canceled }
 
@@ -50,6 +53,7 @@ pub fn each_completion(path: Path, visit: fn(Completion)) fails LoadError {
   }) catch io.Error(error) {
     if error.reason is :missing { fail LoadError.missing(error.path) }
     if error.reason is :canceled { fail LoadError.canceled }
+    if error.line_number > 0 { fail LoadError.bad_line(error.line_number) }
     fail LoadError.unreadable("{error}")
   }
 }

@@ -32,6 +32,13 @@ test "a bad line is refused by its number" {
   expect read_back("# header\n1 2 3\n\n{line}\n1 2 3\n") fails :bad_line(4)
 }
 
+test "a line may have 1 MiB with its newline, and no more" {
+  start = each("# a comment", "4 5 6")
+  longest = start.pad_end((1 << 20) - 1)
+  expect read_back("{longest}\n1 2 3\n").last()?.service_nanos == 3
+  expect read_back("1 2 3\n{longest} \n1 2 3\n") fails :bad_line(2)
+}
+
 test "a last line that was cut off is a shorter time, or else a bad line" {
   expect read_back("4096 0 95") == [Completion { bytes: 4096, seek_sectors: 0, service_nanos: 95 }]
   expect read_back("4096 0 95000\n{each("40", "4096 ", "4096 0", "4096 0 ")}") fails :bad_line(2)
