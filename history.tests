@@ -39,9 +39,9 @@ test "a line may have 1 MiB with its newline, and no more" {
   expect read_back("1 2 3\n{longest} \n1 2 3\n") fails :bad_line(2)
 }
 
-test "a last line that was cut off is a shorter time, or else a bad line" {
-  expect read_back("4096 0 95") == [Completion { bytes: 4096, seek_sectors: 0, service_nanos: 95 }]
-  expect read_back("4096 0 95000\n{each("40", "4096 ", "4096 0", "4096 0 ")}") fails :bad_line(2)
+test "a last line that was cut off gives no false time, and doesn't cost the lines before it" {
+  expect read_back("4096 0 95000\n{each("4096 0 95", "40", "4096 ", "4096 0", "4096 0 ")}")
+    == [Completion { bytes: 4096, seek_sectors: 0, service_nanos: 95_000 }]
 }
 
 test "any bytes are either read or refused as a bad line" (contents: List<u8>) {
