@@ -1,3 +1,4 @@
+import sim
 import system { FakeDisk }
 import tasks
 
@@ -42,6 +43,21 @@ test "a line may have 1 MiB with its newline, and no more" {
 test "a last line that was cut off gives no false time, and doesn't cost the lines before it" {
   expect read_back("4096 0 95000\n{each("4096 0 95", "40", "4096 ", "4096 0", "4096 0 ")}")
     == [Completion { bytes: 4096, seek_sectors: 0, service_nanos: 95_000 }]
+}
+
+test "wherever a file is cut off, it gives just the completions whose lines are whole" (
+  completions: List<Completion>,
+) {
+  ending = each("\n", "\r\n")
+  var contents = "# bytes sectors ns{ending}", line_ends = List<Int>()
+  for completion in completions {
+    contents.add("{completion.bytes} {completion.seek_sectors} {completion.service_nanos}{ending}")
+    line_ends.push(contents.size)
+  }
+
+  size = Sim.below(contents.size + 1)
+  whole_lines = line_ends.count(end => end <= size)
+  expect read_back(contents.bytes[..size]) == completions[..whole_lines]
 }
 
 test "any bytes are either read or refused as a bad line" (contents: List<u8>) {
