@@ -24,6 +24,7 @@
 7. Feeding in a completion never allocates, frees or panics, whatever its numbers.
 8. A deadline of the largest u64 is never missed: its chance is 0.
 9. A completion changes only its own bucket.
+10. A history file that's cut off gives the completions on its whole lines, and no others.
 
 ## Other rules
 - A command that finishes exactly at its deadline has met it.
@@ -34,8 +35,8 @@
   distance alike. A tie goes to the larger size, and then the longer seek. The times aren't scaled.
 - A bucket trusts what it has from its first completion, so its early chances tend to be 0 or 10000.
 - Times within about 6% of each other are kept as their weighted mean, to about 1 ns.
-- The last line of a history file needs no newline. So a line that was cut off inside its last number
-  is read as a shorter time, and one that was cut off earlier fails the load.
+- A last line with no newline still fails the load if no good line could begin that way, as with the
+  zeros that a power cut can leave.
 - A line of over 1 MiB is a bad line, even if it's a comment.
 - A missing file is an error of its own, and an empty one gives a predictor with no history.
 - The library never writes the history file. Adding new completions to it is the scheduler's job.

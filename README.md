@@ -36,6 +36,8 @@ fn main() -> Result<(), Box<dyn std::error::Error>> {
 - **The history file** has a line for each completion, oldest first, with its size, seek and service
   time: `4096 81920 6200000`. Blank lines and those that begin with `#` are skipped. Any other line
   fails the load, with its number.
+- **End every line with a newline.** A last line without one is taken to be cut off, and is left out.
+  After a crash, truncate the file to its last newline before you append to it.
 - **The queue** is in the order that the drive will serve it, one command at a time. `now` is when
   the first can start, on the deadlines' clock.
 - **`rank` fails with `NoHistory`** if it has commands to rank and has never seen a completion.

@@ -1,6 +1,7 @@
 // Reads a completion-history file, which has a line such as "4096 81920 6200000" for each command.
 
 import io
+import streams { LineReader, LineTooLong }
 import tasks
 
 // A command that the drive has finished.
@@ -40,22 +41,55 @@ const lines_between_yields = 4096
 // This is ample for a comment. With no limit, a file of zeros would be read into memory whole.
 const max_line_bytes = 1 << 20
 
-// Calls `visit` with each completion in the file's order. Only a chunk is in memory at a time.
+// Calls `visit` with each completion in the file's order. Only a chunk and a line are in memory at
+// a time.
 pub fn each_completion(path: Path, visit: fn(Completion)) fails LoadError {
-  var line_number = 0
-  io.open(path).each_line(max_line_bytes, line => {
-    line_number += 1
-    if line_number % lines_between_yields == 0 and not tasks.yield_now() { fail LoadError.canceled }
-
-    if not is_blank_or_comment(line) {
-      visit(parse_line(line) else fail LoadError.bad_line(line_number))
+  read_completions(path, visit) catch failure {
+    fail match failure {
+      LoadError(error) => error
+      LineTooLong(line) => LoadError.bad_line(line.number)
+      io.Error(error) if error.reason is :missing => LoadError.missing(error.path)
+      io.Error(error) if error.reason is :canceled => LoadError.canceled
+      io.Error(error) => LoadError.unreadable("{error}")
     }
-  }) catch io.Error(error) {
-    if error.reason is :missing { fail LoadError.missing(error.path) }
-    if error.reason is :canceled { fail LoadError.canceled }
-    if error.line_number > 0 { fail LoadError.bad_line(error.line_number) }
-    fail LoadError.unreadable("{error}")
   }
+}
+
+// `each_line` can't tell whether the last line was finished, and `next_line` doesn't notice a file
+// that shrinks as it's read.
+fn read_completions(path: Path, visit: fn(Completion)) {
+  var lines = LineReader.new_fail_fast(max_line_bytes), unread = List<u8>()
+  io.open(path).read_with(chunk => {
+    unread.extend(chunk)
+    while lines.next_from_buffer(edit unread, ended: false) {
+      if lines.number % lines_between_yields == 0 and not tasks.yield_now() {
+        fail LoadError.canceled
+      }
+
+      line = current_line(lines)
+      if not is_blank_or_comment(line) {
+        visit(parse_line(line) else fail LoadError.bad_line(lines.number))
+      }
+    }
+  })
+
+  // A line with no newline may be cut off or still being written, so its numbers can't be trusted.
+  if lines.next_from_buffer(edit unread, ended: true)
+      and not could_begin_a_line(current_line(lines)) {
+    fail LoadError.bad_line(lines.number)
+  }
+}
+
+const byte_order_mark = "\u{feff}"
+
+fn current_line(lines: LineReader) -> [u8] {
+  line = lines.line()
+  if lines.number == 1 { line.strip_prefix(byte_order_mark) else line } else { line }
+}
+
+fn could_begin_a_line(start: [u8]) -> Bool {
+  is_blank_or_comment(start)
+    or (start.words().count() <= 3 and start.words().all(word => word.to_u64() is not none))
 }
 
 fn is_blank_or_comment(line: [u8]) -> Bool { line.trim_start().first() is none | some('#') }

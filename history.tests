@@ -20,8 +20,8 @@ test "what's written is read back in order" (completions: List<Completion>) {
   expect read_back(lines.join("")) == completions
 }
 
-test "comments, blank lines, tabs, CR LF and no last newline are all accepted" {
-  expect read_back("# bytes sectors ns\r\n\r\n 1\t2  3 \r\n  # more\n \t\n4 5 6") == [
+test "comments, blank lines, tabs, CR LF and a byte-order mark are all accepted" {
+  expect read_back("\u{feff}# bytes sectors ns\r\n\r\n 1\t2  3 \r\n  # more\n \t\n4 5 6\n") == [
     Completion { bytes: 1, seek_sectors: 2, service_nanos: 3 },
     Completion { bytes: 4, seek_sectors: 5, service_nanos: 6 },
   ]
@@ -60,6 +60,12 @@ test "wherever a file is cut off, it gives just the completions whose lines are 
   expect read_back(contents.bytes[..size]) == completions[..whole_lines]
 }
 
+test "a last line with no newline is still refused if no cut could have left it" {
+  line =
+    each("1 2 3 4", "1 -2", "1,2,3", "x", "1 2 18446744073709551616", "1 2 3\r4 5 6\r", "\u{0}")
+  expect read_back("1 2 3\n{line}") fails :bad_line(2)
+}
+
 test "any bytes are either read or refused as a bad line" (contents: List<u8>) {
   _ = read_back(contents) catch error { expect error is :bad_line(_) }
 }
@@ -81,6 +87,11 @@ test "a failing disk never passes for a shorter history" {
 
     expect completions.size == 10_000
   })
+}
+
+test "a file that's emptied during a load doesn't pass for a shorter history" {
+  Fs.files["history"] = copy "4096 0 100000\n".repeat(30_000).bytes
+  expect each_completion("history", _ => { Fs.files["history"] = [] }) fails :unreadable(_)
 }
 
 test "a read that runs out of time partway is canceled, and doesn't pass for a shorter history" {
