@@ -1,6 +1,16 @@
 # Notes
 
 ## Open questions
+- **Should a bin keep its spread as well as its mean?** It keeps only the mean, so a very steady
+  drive gets only 0 or 10000. On one that takes 5.00 to 5.24 ms, a deadline of 5.13 ms gets 0, and
+  46% of commands miss it. Keeping the spread means a new model, and new proofs of the chances.
+- **What should a command get when nothing like it has been seen?** It takes the nearest bucket's
+  times as they are, with no sign that it's a guess. With hosts/rust/history.txt, 8 MiB with no seek
+  is predicted from 4 KiB, and gets 0 for a deadline of 1 ms. The times could be scaled by size,
+  which overstates them where the seek is most of the time, or a `Risk` could say that it borrowed.
+- **Should a last line with no newline count?** It's left out, since a time that was cut off looks
+  like a shorter one. So a file that was written by hand can lose its last completion without a
+  word. Failing the load would tell the caller, but would cost it the history after most crashes.
 - **What is "the same queue position"?** A position is an index in the queue that the scheduler
   passes, so two commands can't share one. Rule 4 is read as being about putting one command in the
   other's place, with the rest of the queue unchanged.
@@ -8,10 +18,13 @@
   share their estimates, and a queued command doesn't say either.
 - **What makes a completion old?** A history line has no timestamp, so age is counted in newer
   completions of the same bucket. A bucket that's seldom used keeps what it knows, and is slow to
-  notice that the drive has changed.
+  notice that the drive has changed. If its only completion was a 30 s stall, its commands and those
+  that borrow from it are predicted to take 30 s until it gets another.
 - **Should a chance allow for what the histograms don't know?** It takes them as the truth, so
   hundreds of commands deep it's surer than the drive warrants (README.md has an example). Slower
   decay would help with that, but would be slower to notice a change.
+- **Must `record` never allocate even as a thread's first call?** That call allocates twice, for the
+  library's runtime. Stet only avoids that in a crate with no async function, and `load` is one.
 
 ## Rules that must always hold
 1. A chance is a whole number from 0 to 10000.
@@ -34,7 +47,8 @@
 - A bucket with no history uses the nearest one that has some, counting doublings of size and of
   distance alike. A tie goes to the larger size, and then the longer seek. The times aren't scaled.
 - A bucket trusts what it has from its first completion, so its early chances tend to be 0 or 10000.
-- Times within about 6% of each other are kept as their weighted mean, to about 1 ns.
+- Times within about 6% of each other are kept as their weighted mean, to about 1 ns. So are all
+  times under 1088 ns, and all over about 67 s.
 - A last line with no newline still fails the load if no good line could begin that way, as with the
   zeros that a power cut can leave.
 - A line of over 1 MiB is a bad line, even if it's a comment.

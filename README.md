@@ -32,12 +32,13 @@ fn main() -> Result<(), Box<dyn std::error::Error>> {
 }
 ```
 
-- **Numbers** are any `u64`. Sizes are in bytes, seeks in 512-byte sectors, and times in nanoseconds.
+- **Numbers** are any `u64`. Sizes are in bytes, seeks in 512-byte sectors, and times in
+  nanoseconds.
 - **The history file** has a line for each completion, oldest first, with its size, seek and service
   time: `4096 81920 6200000`. Blank lines and those that begin with `#` are skipped. Any other line
   fails the load, with its number.
-- **End every line with a newline.** A last line without one is taken to be cut off, and is left out.
-  After a crash, truncate the file to its last newline before you append to it.
+- **End every line with a newline.** A last line without one is taken to be cut off, and is left
+  out. After a crash, truncate the file to its last newline before you append to it.
 - **The queue** is in the order that the drive will serve it, one command at a time. `now` is when
   the first can start, on the deadlines' clock.
 - **`rank` fails with `NoHistory`** if it has commands to rank and has never seen a completion.
@@ -51,10 +52,16 @@ the ones in which each command is late. So chances come in steps of about 10, an
 command they can be a few hundred off the histograms' exact answer, at any depth. The same inputs
 always give the same ranking.
 
-**Deep in a queue, chances are surer than they should be.** A bucket knows about as much as 255
-completions can tell it, and its error adds up over the commands that use it. On a drive that takes
-1 ms or 2 ms at random, a 4,096th command whose true chance was about 1600 got under 10 a quarter of
-the time, and over 8800 another quarter.
+**A chance of 0 or 10000 isn't a promise about the drive.** Chances are too sure in three cases:
+- **The drive is very steady.** A histogram's bins are up to 6% wide, and each keeps only its mean.
+  On a drive that takes 5.00 to 5.24 ms, a deadline of 5.13 ms gets 0, though 46% of commands miss
+  it.
+- **Little like the command has been seen.** A bucket trusts even one completion, however old. One
+  with none takes the nearest bucket's times, so 8 MiB can be predicted from 4 KiB.
+- **The queue is deep.** A bucket knows about as much as 255 completions can tell it, and its error
+  adds up over the commands that use it. On a drive that takes 1 ms or 2 ms at random, a 4,096th
+  command whose true chance was about 1600 got under 10 a quarter of the time, and over 8800 another
+  quarter.
 
 A predictor takes about 3.5 MB, however long its history. On a test with 5 million lines and 65,536
 queued commands, loading or recording took under 0.2 µs a completion, and ranking 1.5 to 3 µs a
@@ -67,7 +74,8 @@ Learning:
   last, each doubling has one of its own.
 - A decay step never raises a weight. It keeps 127/128 of it, rounded down.
 - A completion changes its own bucket and no other. There it adds its weight to the bin for its
-  time, and moves that bin's mean by its share of the bin's weight.
+  time, and moves that bin's mean by its share of the bin's weight. Rounding never leaves a mean
+  stuck short of that time.
 - The Stet code of `record` never allocates, frees or panics.
 
 Ranking:
@@ -77,7 +85,8 @@ Ranking:
   a chance, and no earlier a place in the ranking.
 - `rank` never panics, and fails only if there's no history and the queue isn't empty.
 
-Chances, where a histogram's times are the means of its bins that have weight:
+Chances. "Times" here are the means of a histogram's bins that have weight, so a completion that was
+recorded can be about 6% longer than the "longest", or shorter than the "shortest":
 - A chance is from 0 to 10000.
 - A command is predicted from its own bucket, or if that has no history, from the nearest that has.
 - A deadline before `now` gets 10000, and the largest `u64` gets 0. The next three are about every
@@ -100,8 +109,10 @@ The proofs assume that memory doesn't run out.
   sample, so another history could be a little further off.
 - That the histograms predict a drive. On a simulated hard disk with queues of 16, each tenth of the
   range is within 300 of the real miss rate. No real drive has been tried.
-- Reading the file, and that loading it is the same as recording its lines.
-- The calls from Rust, including that `record` doesn't allocate there. A thread's first call of the
-  library may allocate, so make one beforehand on a thread that mustn't.
+- That a bin's mean stays within about 1 ns of its completions' weighted mean.
+- Reading the file, even one that's cut off, and that loading it is the same as recording its lines.
+- The calls from Rust. There `record` doesn't use Rust's allocator or grow the predictor, but the
+  proof that it never allocates doesn't cover Stet's code around the call. A thread's first call of
+  the library does allocate, so make one beforehand on a thread that mustn't.
 
 test/hosts.sh runs the Rust tests.
