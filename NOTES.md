@@ -8,40 +8,30 @@
   times as they are, with no sign that it's a guess. With hosts/rust/history.txt, 8 MiB with no seek
   is predicted from 4 KiB, and gets 0 for a deadline of 1 ms. The times could be scaled by size,
   which overstates them where the seek is most of the time, or a `Risk` could say that it borrowed.
-- **Should a last line with no newline count?** It's left out, since a time that was cut off looks
-  like a shorter one. So a file that was written by hand can lose its last completion without a
-  word. Failing the load would tell the caller, but would cost it the history after most crashes.
-- **What is "the same queue position"?** A position is an index in the queue that the scheduler
-  passes, so two commands can't share one. Rule 4 is read as being about putting one command in the
-  other's place, with the rest of the queue unchanged.
-- **Should reads and writes be estimated apart?** A history line doesn't say which it was, so they
-  share their estimates, and a queued command doesn't say either.
-- **What makes a completion old?** A history line has no timestamp, so age is counted in newer
-  completions of the same bucket. A bucket that's seldom used keeps what it knows, and is slow to
-  notice that the drive has changed. If its only completion was a 30 s stall, its commands and those
-  that borrow from it are predicted to take 30 s until it gets another.
-- **Should a chance allow for what the histograms don't know?** It takes them as the truth, so
-  hundreds of commands deep it's surer than the drive warrants (README.md has an example). Slower
-  decay would help with that, but would be slower to notice a change.
-- **Must `record` never allocate even as a thread's first call?** That call allocates twice, for the
-  library's runtime. Stet only avoids that in a crate with no async function, and `load` is one.
 
 ## Rules that must always hold
 1. A chance is a whole number from 0 to 10000.
 2. A larger size or a longer seek never lands in a lower bucket.
 3. A decay step never raises a stored weight.
 4. Of two commands in the same bucket at the same queue position, the one with the later deadline
-   never ranks as riskier.
+   never ranks as riskier. That means one put in the other's place, with the rest of the queue
+   unchanged.
 5. A ranking has every queued command exactly once, riskiest first.
 6. A command whose deadline has already passed is never called safe: its chance is 10000.
-7. Feeding in a completion never allocates, frees or panics, whatever its numbers.
+7. Feeding in a completion never allocates, frees or panics, whatever its numbers. A thread's
+   first call of the library may allocate, for its runtime.
 8. A deadline of the largest u64 is never missed: its chance is 0.
 9. A completion changes only its own bucket.
-10. A history file that's cut off gives the completions on its whole lines, and no others.
+10. A history file that's cut off gives the completions on its whole lines, and no others. So
+    a last line with no newline is left out, even if it was complete.
 
 ## Other rules
 - A command that finishes exactly at its deadline has met it.
 - Equal chances are ranked by the earlier deadline, and then by the earlier position.
+- Reads and writes share their estimates.
+- A completion's age is counted in newer completions of the same bucket, so a bucket that's seldom
+  used keeps what it knows.
+- Chances take the histograms as the truth at any depth, and README.md warns of what that costs.
 - Sizes up to 512 bytes share a bucket, and so do those over 8 MiB. A seek of 0 has its own, and
   seeks of 2^38 sectors or more share one.
 - A bucket with no history uses the nearest one that has some, counting doublings of size and of
