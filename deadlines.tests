@@ -78,6 +78,51 @@ test "a fast drive that slows down a little is noticed" {
   expect predictor.ranked(queue)[0] == (31, 10_000)
 }
 
+fn Predictor.record_times(edit self, times: [u64]) {
+  for service_nanos in times {
+    @record(Completion { bytes: 4096, seek_sectors: 0, service_nanos })
+  }
+}
+
+// A drive that takes 5.00 to 5.24 ms, evenly spread.
+fn steady_drive() -> Predictor {
+  var predictor = Predictor()
+  predictor.record_times(List.filled_by(2000, k => u64(5_000_000 + 10_000 * (7 * k % 25))))
+  predictor
+}
+
+// Returns the chance of the last of `depth` small commands.
+fn Predictor.last_chance(self, depth: Int, deadline: u64) -> Int {
+  var queue = List.filled(depth, Command { ..small(0), deadline: u64.max_value() })
+  queue[depth - 1].deadline = deadline
+  (position, chance) = @ranked(queue)[0]
+  expect position == depth - 1
+  chance
+}
+
+test "a close call on a steady drive is told from a safe one" {
+  predictor = steady_drive()
+  expect (predictor.last_chance(1, 5_045_000) - 8000).abs() <= 1000
+  expect (predictor.last_chance(1, 5_135_000) - 4400).abs() <= 1000
+  expect (predictor.last_chance(1, 5_195_000) - 2000).abs() <= 1000
+  expect predictor.last_chance(1, 4_900_000) == 10_000
+  expect predictor.last_chance(1, 5_300_000) == 0
+}
+
+test "a steady drive's spread adds up over 32 commands" {
+  predictor = steady_drive()
+  expect (predictor.last_chance(32, 163_400_000) - 8600).abs() <= 1000
+  expect (predictor.last_chance(32, 163_840_000) - 5000).abs() <= 1000
+  expect (predictor.last_chance(32, 164_200_000) - 1900).abs() <= 1000
+}
+
+test "once a drive's time stops varying, it's predicted exactly" {
+  var predictor = steady_drive()
+  predictor.record_times(List.filled(20_000, u64(5_120_000)))
+  expect predictor.last_chance(32, 163_840_000) == 0
+  expect predictor.last_chance(32, 163_839_999) == 10_000
+}
+
 test "one long stall doesn't make every command look risky" {
   var predictor = Predictor()
   predictor.record_small(1, times: 5000)
