@@ -1,3 +1,4 @@
+import random
 import sim
 import system { FakeDisk }
 
@@ -121,6 +122,62 @@ test "once a drive's time stops varying, it's predicted exactly" {
   predictor.record_times(List.filled(20_000, u64(5_120_000)))
   expect predictor.last_chance(32, 163_840_000) == 0
   expect predictor.last_chance(32, 163_839_999) == 10_000
+}
+
+// Hundreds of times in a random order, evenly spread over 100 ns or more between 2 µs and 60 s.
+data EvenSpread { start_scale: u8, width_scale: u8, extra_count: u8, seed: u64 }
+
+fn EvenSpread.times(self) -> List<u64> {
+  start = 2000.0 * (59e9 / 2000.0).pow(F64(@start_scale) / 255.0)
+  width = 100.0 * ((60e9 - start) / 100.0).pow(F64(@width_scale) / 255.0)
+  count = 200 + 3 * Int(@extra_count)
+  var times = List.filled_by(count, index => whole(start + width * F64(index) / F64(count - 1)))
+  var rng = random.new(@seed)
+  rng.shuffle(edit times)
+  times
+}
+
+fn whole(nanos: F64) -> u64 { u64(nanos.round().to_int() else panic("it isn't a time")) }
+
+// The model keeps every completion, and works out its weight from its age.
+fn weighted_mean(times: [u64], value_of: fn(u64) -> F64) -> F64 {
+  var sum = 0.0, total = 0.0
+  for nanos in times {
+    sum = sum * 127.0 / 128.0 + value_of(nanos)
+    total = total * 127.0 / 128.0 + 1.0
+  }
+
+  sum / total
+}
+
+test "a lone command's chance is within 1000 of the late share of evenly spread times" (
+  spread: EvenSpread,
+) {
+  var predictor = Predictor()
+  times = spread.times()
+  predictor.record_times(times)
+
+  sorted = times.sorted()
+  for twentieths in 0..=20 {
+    deadline = sorted[(sorted.size - 1) * twentieths / 20]
+    exact = weighted_mean(times, nanos => if nanos > deadline { 10_000.0 } else { 0.0 })
+    expect F64(predictor.last_chance(1, deadline)).is_near(exact, 1000.0)
+  }
+}
+
+// The sum of this many independent times has very nearly a normal distribution.
+test "spreads add up along a queue as independent times do" (spread: EvenSpread, extra_depth: u8) {
+  var predictor = Predictor()
+  times = spread.times()
+  predictor.record_times(times)
+
+  depth = 16 + Int(extra_depth)
+  mean = weighted_mean(times, nanos => F64(nanos))
+  variance = weighted_mean(times, nanos => (F64(nanos) - mean).powi(2))
+  for (deviations, exact) in [(-1.0, 8413), (0.0, 5000), (1.0, 1587)] {
+    deadline = whole(F64(depth) * mean + deviations * (F64(depth) * variance).sqrt())
+    expect (predictor.last_chance(depth, deadline) - exact).abs() <= 500
+  }
 }
 
 test "one long stall doesn't make every command look risky" {

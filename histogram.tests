@@ -51,6 +51,33 @@ test "a bin's mean is the weighted mean of its completions, to about 1 ns" (runs
   expect -1.0 < sum / total - F64(histogram.mean_nanos[bin_for(5_000_000)]) < 1.5
 }
 
+// An old completion adds to the spread only as much as it still weighs.
+test "the quantiles are as spread out as the weighted completions, whatever their shape" (
+  runs: List<(u16, u8)>,
+) {
+  var history: List<u64> = [5_000_000]
+  for (extra, length) in runs { history.grow_by(length, 5_000_000 + u64(extra)) }
+
+  var histogram = Histogram()
+  for nanos in history { histogram.record(nanos) }
+
+  exact = deviation_of(history, 127.0 / 128.0)
+  expect deviation_of(histogram.quantiles(), 1.0).is_near(exact, 0.5 + exact / 100.0)
+}
+
+// Returns the standard deviation of times that each weigh `decay` times as much as the next.
+fn deviation_of(times: [u64], decay: F64) -> F64 {
+  var total = 0.0, sum = 0.0, squares = 0.0
+  for nanos in times {
+    offset = F64(nanos) - F64(times[times.size - 1])
+    total = total * decay + 1.0
+    sum = sum * decay + offset
+    squares = squares * decay + offset * offset
+  }
+
+  (squares / total - (sum / total).powi(2)).sqrt()
+}
+
 test "whatever came before, a steady time is all that's left in the end" (
   steady: u32,
   earlier_runs: List<(i16, u8)>,

@@ -1,5 +1,5 @@
-//! Compares chances with exact ones, all along the deepest queue. Every command takes either 1 ms
-//! or 2 ms, so the number of slow ones has a binomial distribution.
+//! Compares chances with exact ones, all along the deepest queue. In most tests every command takes
+//! either 1 ms or 2 ms, so the number of slow ones has a binomial distribution.
 
 use stet_deadlines::{Command, Completion, Predictor};
 
@@ -78,5 +78,50 @@ fn slow_one_time_in_a_few() {
 fn one_slow_completion_long_ago() {
     for age in [150, 360, 550] {
         assert_near_exact((0..4000).rev().map(|newer| newer == age));
+    }
+}
+
+/// The sum of many evenly spread times has very nearly a normal distribution. For the narrowest of
+/// these, a bias of 0.02 ns a command is enough to fail.
+#[test]
+fn times_that_are_close_together() {
+    // The second and the last of these starts are just short of a bin's edge.
+    for start in [2_000, 4_050, 10_300, 5_000_000, 55_834_574_800] {
+        for width in (100..160).step_by(6).chain([512, 1_024, start / 20]) {
+            let mut predictor = Predictor::new().unwrap();
+            let (mut total, mut sum, mut squares) = (0.0, 0.0, 0.0);
+            for index in 0..900 {
+                let extra = index * 389 % 1009 * width / 1008;
+                let service_nanos = start + extra;
+                predictor
+                    .record(&Completion { bytes: 4096, seek_sectors: 0, service_nanos })
+                    .unwrap();
+                total = total * 127.0 / 128.0 + 1.0;
+                sum = sum * 127.0 / 128.0 + extra as f64;
+                squares = squares * 127.0 / 128.0 + (extra as f64).powi(2);
+            }
+            let mean = sum / total;
+            let variance = squares / total - mean * mean;
+
+            // By turns, commands are due one deviation before their mean finish, at it, and after.
+            let cases = [(-1.0, 8413), (0.0, 5000), (1.0, 1587)];
+            let queue: Vec<_> = (1..=DEPTH)
+                .map(|count| {
+                    let deviation = (count as f64 * variance).sqrt();
+                    let extra = count as f64 * mean + cases[count % 3].0 * deviation;
+                    let deadline = count as u64 * start + extra as u64;
+                    Command { bytes: 4096, seek_sectors: 0, deadline }
+                })
+                .collect();
+
+            for risk in predictor.rank(&queue, 0).unwrap() {
+                let count = risk.position + 1;
+                let (chance, exact) = (risk.chance, cases[count % 3].1);
+                assert!(
+                    count < 16 || chance.abs_diff(exact) < 500,
+                    "from {start} over {width}, command {count} got {chance} for {exact}"
+                );
+            }
+        }
     }
 }
