@@ -1,9 +1,11 @@
 # Notes
 
 ## Open questions
-- **Should a bin keep its spread as well as its mean?** It keeps only the mean, so a very steady
-  drive gets only 0 or 10000. On one that takes 5.00 to 5.24 ms, a deadline of 5.13 ms gets 0, and
-  46% of commands miss it. Keeping the spread means a new model, and new proofs of the chances.
+- **Do times that only rise, or only fall, count as "evenly spread"?** They're taken as one of the
+  other shapes, since by weight they're bunched at the newest end. So a lone command's chance can be
+  over 1000 off: 1050 after a climb from 5.00 to 5.24 ms in 200 completions, and 2100 in 900.
+  Drawing from each bucket's last 768 times cured that in a trial, and fitted other shapes too. But
+  ranking took up to 2.1 times as long, and the deepest queues had a bias of up to 1700.
 - **What should a command get when nothing like it has been seen?** It takes the nearest bucket's
   times as they are, with no sign that it's a guess. With hosts/rust/history.txt, 8 MiB with no seek
   is predicted from 4 KiB, and gets 0 for a deadline of 1 ms. The times could be scaled by size,
@@ -24,6 +26,7 @@
 9. A completion changes only its own bucket.
 10. A history file that's cut off gives the completions on its whole lines, and no others. So
     a last line with no newline is left out, even if it was complete.
+11. A time that never varies is predicted exactly, at any depth.
 
 ## Other rules
 - A command that finishes exactly at its deadline has met it.
@@ -37,8 +40,12 @@
 - A bucket with no history uses the nearest one that has some, counting doublings of size and of
   distance alike. A tie goes to the larger size, and then the longer seek. The times aren't scaled.
 - A bucket trusts what it has from its first completion, so its early chances tend to be 0 or 10000.
-- Times within about 6% of each other are kept as their weighted mean, to about 1 ns. So are all
-  times under 1088 ns, and all over about 67 s.
+- Where a bucket has hundreds of times in a mixed order, evenly spread over 100 ns or more between
+  2 µs and 60 s, a lone command's chance is within 1000 of the weighted share that would be late.
+- Along a queue, spreads add up as independent times do, with no bias.
+- A spread fades as the weights do: an old completion adds to the variance only what it still weighs.
+- Times under 1088 ns are spread no further than a sixteenth of their mean to each side, and those
+  over about 67 s are kept as just their mean.
 - A last line with no newline still fails the load if no good line could begin that way, as with the
   zeros that a power cut can leave.
 - A line of over 1 MiB is a bad line, even if it's a comment.

@@ -47,15 +47,15 @@ fn main() -> Result<(), Box<dyn std::error::Error>> {
 
 Each doubling of size and of seek distance is a bucket, with a histogram of service times. Each
 completion first decays its bucket's weights by 1/128, so a weight halves in about 88 completions.
+A histogram's bins are up to 6% wide. Each takes its times to be evenly spread over a range that has
+their weighted mean and variance.
+
 `rank` plays the queue through in 1024 scenarios that are drawn from those histograms, and counts
 the ones in which each command is late. So chances come in steps of about 10, and behind the first
 command they can be a few hundred off the histograms' exact answer, at any depth. The same inputs
 always give the same ranking.
 
-**A chance of 0 or 10000 isn't a promise about the drive.** Chances are too sure in three cases:
-- **The drive is very steady.** A histogram's bins are up to 6% wide, and each keeps only its mean.
-  On a drive that takes 5.00 to 5.24 ms, a deadline of 5.13 ms gets 0, though 46% of commands miss
-  it.
+**A chance of 0 or 10000 isn't a promise about the drive.** Chances are too sure in two cases:
 - **Little like the command has been seen.** A bucket trusts even one completion, however old. One
   with none takes the nearest bucket's times, so 8 MiB can be predicted from 4 KiB.
 - **The queue is deep.** A bucket knows about as much as 255 completions can tell it, and its error
@@ -63,7 +63,19 @@ always give the same ranking.
   command whose true chance was about 1600 got under 10 a quarter of the time, and over 8800 another
   quarter.
 
-A predictor takes about 3.5 MB, however long its history. On a test with 5 million lines and 65,536
+**Times within 6% of each other are always taken to be evenly spread.** For any other shape, a chance
+near the front of the queue is rough. That matters less further back, where only the mean and the
+variance count. These are the worst errors that were measured for a lone command:
+
+| Times between 5.00 and 5.24 ms | Off by |
+|-|-:|
+| Evenly spread, in a random order | 600 |
+| Shaped like a bell | 1000 |
+| Climbing steadily, over 900 completions | 2100 |
+| 5.0 and 5.2 ms by turns | 2900 |
+| 5.0 ms, but 5.2 ms one time in 100 | 5200 |
+
+A predictor takes about 5.9 MB, however long its history. On a test with 5 million lines and 65,536
 queued commands, loading or recording took under 0.2 µs a completion, and ranking 1.5 to 3 µs a
 command.
 
@@ -75,7 +87,9 @@ Learning:
 - A decay step never raises a weight. It keeps 127/128 of it, rounded down.
 - A completion changes its own bucket and no other. There it adds its weight to the bin for its
   time, and moves that bin's mean by its share of the bin's weight. Rounding never leaves a mean
-  stuck short of that time.
+  stuck short of that time. No other bin's range moves.
+- A bucket that has only ever had one time has it as both its shortest and its longest. So by the
+  rules below, a time that never varies is predicted exactly, at any depth.
 - The Stet code of `record` never allocates, frees or panics.
 
 Ranking:
@@ -85,18 +99,21 @@ Ranking:
   a chance, and no earlier a place in the ranking.
 - `rank` never panics, and fails only if there's no history and the queue isn't empty.
 
-Chances. "Times" here are the means of a histogram's bins that have weight, so a completion that was
-recorded can be about 6% longer than the "longest", or shorter than the "shortest":
+Chances. "Times" here are those in the ranges of a histogram's bins that have weight. A range goes no
+further than a sixteenth of its mean to each side. It can take in times that were never recorded,
+and leave out ones that were:
 - A chance is from 0 to 10000.
 - A command is predicted from its own bucket, or if that has no history, from the nearest that has.
 - A deadline before `now` gets 10000, and the largest `u64` gets 0. The next three are about every
   deadline but that largest one.
 - A command gets 10000 if it's late even when it and all ahead of it take their shortest times, and
   0 if it's on time even when they take their longest.
-- The first command's chance is within 11 of its histogram's exact answer.
-- To within 11, a later command's chance lies between the exact answer if all ahead of it take their
-  shortest times, and the one if they take their longest. That range widens quickly along a queue,
-  and where a chance falls in it is only tested.
+- The first command's chance is within 11 of the share of the weight that's late, unless its
+  deadline falls inside a range.
+- To within 11, any command's chance lies between that share if all ahead of it take their shortest
+  times, and that share if they take their longest. A range that the deadline falls inside counts as
+  on time for the first, and late for the second, and ranges that overlap count as one. The gap
+  between the two widens quickly along a queue, and where a chance falls in it is only tested.
 - A command never gets a lower chance than one that's ahead of it and is due no sooner.
 
 The proofs assume that memory doesn't run out.
@@ -109,7 +126,9 @@ The proofs assume that memory doesn't run out.
   sample, so another history could be a little further off.
 - That the histograms predict a drive. On a simulated hard disk with queues of 16, each tenth of the
   range is within 300 of the real miss rate. No real drive has been tried.
-- That a bin's mean stays within about 1 ns of its completions' weighted mean.
+- That a bin's range has its completions' weighted mean and variance. For hundreds of evenly spread
+  times in a mixed order, a lone command's chance is within 1000 of the weighted share that's late.
+  From 16 to 65,536 commands deep, it's within 500 of that for a sum of independent times.
 - Reading the file, even one that's cut off, and that loading it is the same as recording its lines.
 - The calls from Rust. There `record` doesn't use Rust's allocator or grow the predictor, but the
   proof that it never allocates doesn't cover Stet's code around the call. A thread's first call of

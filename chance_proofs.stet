@@ -1,5 +1,5 @@
 // Proves what a chance says of the drive's history. The claims here are in terms of the histograms'
-// times and weights, so they don't share the mistakes of quantiles or scenarios.
+// ranges and weights, so they don't share the mistakes of quantiles or scenarios.
 
 part of deadlines
 
@@ -29,7 +29,8 @@ pub proof fn foregone_outcomes_are_certain(predictor: Predictor, queue: [Command
 }
 
 // To within 11, a chance is at least what it would be if all the commands ahead were at their
-// fastest, and at most what it would be if they were at their slowest.
+// fastest, and at most what it would be if they were at their slowest. A bin whose range has times
+// on both sides of the deadline counts as on time for the first, and as late for the second.
 pub proof fn chance_follows_the_weights(predictor: Predictor, queue: [Command], now: u64) {
   claim if predictor.rank(queue, now) returns ranking {
     every risk in ranking { predictor.is_within_bounds(risk, queue, now) }
@@ -44,21 +45,28 @@ pub proof fn chance_follows_the_weights(predictor: Predictor, queue: [Command], 
   }
 }
 
-// Nothing is ahead of the first command, so its chance is within 11 of its histogram's exact
-// answer.
+// Nothing is ahead of the first command, so unless its deadline falls inside a bin's range, its
+// chance is within 11 of the share of the weight that's late.
 pub proof fn first_chance_is_exact(predictor: Predictor, queue: [Command], now: u64) {
   claim if predictor.rank(queue, now) returns ranking {
     every risk in ranking {
       if risk.position == 0 and risk.deadline < u64.max_value() {
         histogram = predictor.histogram_for(queue[0])
         total = histogram.total_weight()
-        (risk.chance * total - 10_000 * late_weight(histogram, now, risk.deadline)).abs()
-          < 11 * total
+        late_weight = total - histogram.weight_within(risk.deadline - now)
+        histogram.straddles(risk.deadline - now)
+          or (risk.chance * total - 10_000 * late_weight).abs() < 11 * total
       }
     }
   }
 
   chance_follows_the_weights(predictor, queue, now)
+  if queue.first() is some(first) {
+    histogram.only_a_straddled_limit_is_in_doubt(
+      predictor.histogram_for(first),
+      first.deadline - now,
+    )
+  }
 }
 
 // A command that waits behind another, and is due no later, never looks safer than it.
@@ -100,14 +108,9 @@ spec fn Predictor.is_within_bounds(self, risk: Risk, queue: [Command], now: u64)
   ahead = queue[..risk.position]
   histogram = @histogram_for(command)
   total = histogram.total_weight()
-  least = late_weight(histogram, @soonest_finish(ahead, now), command.deadline)
-  most = late_weight(histogram, @latest_finish(ahead, now), command.deadline)
+  least = total - histogram.weight_maybe_within(command.deadline - @soonest_finish(ahead, now))
+  most = total - histogram.weight_surely_within(command.deadline - @latest_finish(ahead, now))
   10_000 * least - 11 * total < risk.chance * total < 10_000 * most + 11 * total
-}
-
-// The weight of the times that would make a command late if it began at `start`.
-spec fn late_weight(histogram: Histogram, start: Int, deadline: u64) -> Int {
-  histogram.total_weight() - histogram.weight_within(deadline - start)
 }
 
 // This doesn't call `Command.bucket`, so that a slip there would break the proofs.

@@ -117,6 +117,19 @@ test "a steady drive's spread adds up over 32 commands" {
   expect (predictor.last_chance(32, 164_200_000) - 1900).abs() <= 1000
 }
 
+test "a time that never varies is predicted exactly, at any depth" (
+  nanos: u32,
+  extra_count: u8,
+  extra_depth: u8,
+) {
+  var predictor = Predictor()
+  predictor.record_times(List.filled(1 + Int(extra_count), u64(nanos) + 1))
+  depth = 1 + Int(extra_depth)
+  finish = (u64(nanos) + 1) * u64(depth)
+  expect predictor.last_chance(depth, finish) == 0
+  expect predictor.last_chance(depth, finish - 1) == 10_000
+}
+
 test "once a drive's time stops varying, it's predicted exactly" {
   var predictor = steady_drive()
   predictor.record_times(List.filled(20_000, u64(5_120_000)))

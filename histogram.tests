@@ -19,6 +19,7 @@ test "a steady service time is kept exactly" {
   var histogram = Histogram()
   histogram.repeat(nanos, 2000)
   expect histogram.mean_nanos[bin_for(nanos)] == nanos
+  expect histogram.quantiles(each(u16(0), 65_535)).all(time => time == nanos)
 }
 
 test "a bin's mean leans toward the newer completion" {
@@ -65,6 +66,22 @@ test "the quantiles are as spread out as the weighted completions, whatever thei
   expect deviation_of(histogram.quantiles(), 1.0).is_near(exact, 0.5 + exact / 100.0)
 }
 
+// Some widths put every quantile on the same side of a whole nanosecond.
+test "over all the roundings, a range's quantiles average its mean to a 50th of a nanosecond" {
+  for gap in u64(60)..600 {
+    var histogram = Histogram()
+    histogram.record(10_300)
+    histogram.record(10_300 + gap)
+
+    var sum = 0
+    for rounding in 1024..65_536 by 2048 {
+      sum += histogram.quantiles(u16(rounding)).sum(nanos => Int(nanos))
+    }
+
+    expect (F64(sum) / 32.0 / 1024.0).is_near(10_300.0 + F64(gap) * 128.0 / 255.0, 0.02)
+  }
+}
+
 // Returns the standard deviation of times that each weigh `decay` times as much as the next.
 fn deviation_of(times: [u64], decay: F64) -> F64 {
   var total = 0.0, sum = 0.0, squares = 0.0
@@ -88,7 +105,25 @@ test "whatever came before, a steady time is all that's left in the end" (
   }
 
   histogram.repeat(steady, 2000)
+  for bin, weight in histogram.weights {
+    if weight > 0 { expect histogram.mean_nanos[bin] == steady }
+  }
+
+  // A range's width is the square root of what decays, so it takes longer to get under 1 ns.
+  histogram.repeat(steady, 1000)
   expect histogram.quantiles().all(nanos => nanos == steady)
+}
+
+test "times that are far apart in the first or the last bin are still predicted without bias" {
+  (short, long) = each((u64(0), u64(1087)), (u64(67_000_000_000), u64.max_value()))
+  var histogram = Histogram()
+  for _ in 0..300 {
+    histogram.record(short)
+    histogram.record(long)
+  }
+
+  mean = histogram.mean_nanos[bin_for(short)]
+  expect histogram.quantiles().sum(nanos => i128(nanos) - mean).abs() <= quantile_count
 }
 
 test "each bin starts where the one before it ends" {
