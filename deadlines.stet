@@ -33,6 +33,8 @@ pub data Risk {
   deadline: u64,
   // Its chance of missing that deadline, in parts in ten thousand.
   chance: Chance,
+  // The chance rests on too little history to be trusted.
+  is_guess: Bool,
 }
 
 // No completion has been recorded, so there's nothing to predict from.
@@ -148,7 +150,7 @@ fn Predictor.assess(self, queue: [Command], now: u64) -> List<Risk> fails NoHist
     quantiles = @estimates.quantiles(command.bucket(), rounding_at(position)) else fail NoHistory {}
     forecast.serve(quantiles, position)
     deadline = command.deadline
-    risks.push(Risk { position, deadline, chance: forecast.miss_chance(deadline) })
+    risks.push(Risk { position, deadline, chance: forecast.miss_chance(deadline), is_guess: false })
   }
 
   risks

@@ -108,6 +108,8 @@ test "a close call on a steady drive is told from a safe one" {
   expect (predictor.last_chance(1, 5_195_000) - 2000).abs() <= 1000
   expect predictor.last_chance(1, 4_900_000) == 10_000
   expect predictor.last_chance(1, 5_300_000) == 0
+  deadline = each(u64(4_900_000), 5_045_000, 5_135_000, 5_195_000, 5_300_000)
+  expect not predictor.rank([sized(4096, deadline)], 0)[0].is_guess
 }
 
 test "a steady drive's spread adds up over 32 commands" {
@@ -272,6 +274,38 @@ test "chances in a queue of mixed sizes are within 500 of the exact ones" {
   for (position, chance) in predictor.ranked(queue) {
     expect F64(chance).is_near(expected[position], 500.0)
   }
+}
+
+fn sized(bytes: u64, deadline: u64) -> Command { Command { bytes, seek_sectors: 0, deadline } }
+
+// Returns the ranking as a position, a chance and whether that's a guess.
+fn Predictor.marked(self, queue: [Command], now: u64 = 0) -> List<(Int, Int, Bool)> {
+  @rank(queue, now).map(risk => (Int(risk.position), Int(risk.chance), risk.is_guess))
+}
+
+test "a chance is a guess until its bucket and all those ahead have had 16 completions" {
+  var predictor = Predictor()
+  predictor.record_times([100_000; 15])
+  queue = [sized(4096, 1_000_000), sized(8 << 20, 1_000_000), sized(4096, 1_000_000)]
+  expect predictor.marked(queue) == [(0, 0, true), (1, 0, true), (2, 0, true)]
+
+  predictor.record_times([100_000])
+  expect predictor.marked(queue) == [(0, 0, false), (1, 0, true), (2, 0, true)]
+}
+
+test "a command that's overdue or has no deadline is no guess, but those behind it are" {
+  var predictor = Predictor()
+  predictor.record_times([100_000; 16])
+  queue = [sized(8 << 20, u64.max_value()), sized(8 << 20, 999), sized(4096, 10_000_000)]
+  expect predictor.marked(queue, now: 1000) == [(1, 10_000, false), (2, 0, true), (0, 0, false)]
+}
+
+test "a bucket whose only completion was a stall makes guesses of the commands behind it" {
+  var predictor = Predictor()
+  predictor.record_times([100_000; 16])
+  predictor.record(Completion { bytes: 8192, seek_sectors: 0, service_nanos: 30_000 * millisecond })
+  expect predictor.marked([sized(8192, 100_000_000), sized(4096, 100_000_000)])
+    == [(0, 10_000, true), (1, 10_000, true)]
 }
 
 test "a later deadline never moves a command up the ranking" (

@@ -75,7 +75,12 @@ spec fn Predictor.risk_of(self, queue: [Command], position: Size, now: u64) -> R
   require position < queue.size
 
   deadline = queue[position].deadline
-  Risk { position, deadline, chance: @forecast_of(queue, position + 1, now).miss_chance(deadline) }
+  Risk {
+    position,
+    deadline,
+    chance: @forecast_of(queue, position + 1, now).miss_chance(deadline),
+    is_guess: false,
+  }
 }
 
 spec fn is_ranking_of(ranking: [Risk], risks: [Risk]) -> Bool {
