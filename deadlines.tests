@@ -308,6 +308,68 @@ test "a bucket whose only completion was a stall makes guesses of the commands b
     == [(0, 10_000, true), (1, 10_000, true)]
 }
 
+// Each of these is in a bucket of its own.
+table Kind | bytes: u64 | seek_sectors: u64 {
+  short    | 4096       | 0
+  long     | 8 << 20    | 0
+  distant  | 4096       | 1 << 30
+}
+
+type RunLength = Int where 0 <= it <= 20
+data Run { kind: Kind, length: RunLength, milliseconds: u8 }
+
+fn learned_from(runs: [Run]) -> Predictor {
+  var predictor = Predictor()
+  for run in runs {
+    for _ in 0..run.length {
+      predictor.record(Completion {
+        bytes: run.kind.bytes,
+        seek_sectors: run.kind.seek_sectors,
+        service_nanos: run.milliseconds * millisecond,
+      })
+    }
+  }
+
+  predictor
+}
+
+fn Kind.count_in(self, runs: [Run]) -> Int {
+  runs.sum(run => if run.kind == self { Int(run.length) } else { 0 })
+}
+
+fn Kind.due(self, deadline: u64) -> Command {
+  Command { bytes: @bytes, seek_sectors: @seek_sectors, deadline }
+}
+
+test "a guess is any open chance at or behind a bucket with under 16 completions" (
+  more_runs: List<Run>,
+  kinds: List<Kind>,
+) {
+  runs = more_runs + [Run { kind: :short, length: each(1, 15, 16), milliseconds: 1 }]
+  now = 5 * millisecond
+  queue = kinds.map(kind => kind.due(sim.one_of([0, now - 1, now, 9 * now, u64.max_value()])))
+  for risk in learned_from(runs).rank(queue, now) {
+    is_open = risk.deadline >= now and risk.deadline != u64.max_value()
+    lacks_history = kinds[..=risk.position].any(kind => kind.count_in(runs) < 16)
+    expect risk.is_guess == (is_open and lacks_history)
+  }
+}
+
+test "a chance that isn't a guess is the same whatever the little-known buckets have seen" (
+  more_runs: List<Run>,
+  commands: List<(Kind, u8)>,
+) {
+  runs = more_runs + [Run { kind: :short, length: 16, milliseconds: 1 }]
+  queue = commands.map(((kind, milliseconds)) => kind.due(milliseconds * millisecond))
+  slower = learned_from(runs.map(run => {
+    if run.kind.count_in(runs) < 16 { Run { ..run, milliseconds: 255 } } else { run }
+  })).ranked(queue)
+
+  for (position, chance, is_guess) in learned_from(runs).marked(queue) {
+    expect is_guess or slower.has((position, chance))
+  }
+}
+
 test "a later deadline never moves a command up the ranking" (
   times: List<u8>,
   due: List<u8>,
