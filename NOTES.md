@@ -6,10 +6,6 @@
   over 1000 off: 1050 after a climb from 5.00 to 5.24 ms in 200 completions, and 2100 in 900.
   Drawing from each bucket's last 768 times cured that in a trial, and fitted other shapes too. But
   ranking took up to 2.1 times as long, and the deepest queues had a bias of up to 1700.
-- **What should a command get when nothing like it has been seen?** It takes the nearest bucket's
-  times as they are, with no sign that it's a guess. With hosts/rust/history.txt, 8 MiB with no seek
-  is predicted from 4 KiB, and gets 0 for a deadline of 1 ms. The times could be scaled by size,
-  which overstates them where the seek is most of the time, or a `Risk` could say that it borrowed.
 
 ## Rules that must always hold
 1. A chance is a whole number from 0 to 10000.
@@ -27,6 +23,7 @@
 10. A history file that's cut off gives the completions on its whole lines, and no others. So
     a last line with no newline is left out, even if it was complete.
 11. A time that never varies is predicted exactly, at any depth.
+12. A chance that depends on a bucket with fewer than 16 completions is always marked as a guess.
 
 ## Other rules
 - A command that finishes exactly at its deadline has met it.
@@ -40,6 +37,7 @@
 - A bucket with no history uses the nearest one that has some, counting doublings of size and of
   distance alike. A tie goes to the larger size, and then the longer seek. The times aren't scaled.
 - A bucket trusts what it has from its first completion, so its early chances tend to be 0 or 10000.
+  They're marked as guesses, by the rule in README.md, and are otherwise left as they are.
 - Where a bucket has hundreds of times in a mixed order, evenly spread over 100 ns or more between
   2 µs and 60 s, a lone command's chance is within 1000 of the weighted share that would be late.
 - Along a queue, spreads add up as independent times do, with no bias.

@@ -26,7 +26,8 @@ fn main() -> Result<(), Box<dyn std::error::Error>> {
         Command { bytes: 4096, seek_sectors: 800_000_000, deadline: 15_000_000 },
     ];
     for risk in predictor.rank(&queue, now)? {
-        println!("command {}: {} in 10000", risk.position, risk.chance); // The riskiest is first.
+        let mark = if risk.is_guess { " (a guess)" } else { "" };
+        println!("command {}: {} in 10000{mark}", risk.position, risk.chance); // Riskiest first.
     }
     Ok(())
 }
@@ -41,6 +42,10 @@ fn main() -> Result<(), Box<dyn std::error::Error>> {
   out. After a crash, truncate the file to its last newline before you append to it.
 - **The queue** is in the order that the drive will serve it, one command at a time. `now` is when
   the first can start, on the deadlines' clock.
+- **`is_guess` says not to trust a chance.** It's true when the command's own bucket, or that of any
+  command ahead of it, has had fewer than 16 completions in all, loaded or recorded. What a bucket
+  borrows doesn't count. A command whose deadline is before `now`, or that has none, is never a
+  guess, though its bucket still counts for those behind it. The mark never affects the order.
 - **`rank` fails with `NoHistory`** if it has commands to rank and has never seen a completion.
 
 ## How it predicts
@@ -56,8 +61,10 @@ command they can be a few hundred off the histograms' exact answer, at any depth
 always give the same ranking.
 
 **A chance of 0 or 10000 isn't a promise about the drive.** Chances are too sure in two cases:
-- **Little like the command has been seen.** A bucket trusts even one completion, however old. One
-  with none takes the nearest bucket's times, so 8 MiB can be predicted from 4 KiB.
+- **Little like the command has been seen.** A bucket trusts even one completion. One with none
+  takes the nearest bucket's times, so 8 MiB can be predicted from 4 KiB. `is_guess` marks these,
+  but it only counts. Once a bucket has had 16 completions it's never marked again, however old or
+  untypical they are, and 16 can easily miss a stall that comes one time in 100.
 - **The queue is deep.** A bucket knows about as much as 255 completions can tell it, and its error
   adds up over the commands that use it. On a drive that takes 1 ms or 2 ms at random, a 4,096th
   command whose true chance was about 1600 got under 10 a quarter of the time, and over 8800 another
@@ -90,6 +97,7 @@ Learning:
   stuck short of that time. No other bin's range moves.
 - A bucket that has only ever had one time has it as both its shortest and its longest. So by the
   rules below, a time that never varies is predicted exactly, at any depth.
+- A bucket's count of completions starts at 0, and each of its own adds 1, up to 16.
 - The Stet code of `record` never allocates, frees or panics.
 
 Ranking:
@@ -97,6 +105,8 @@ Ranking:
   deadline, and then the earlier position.
 - If a command is swapped for one of the same bucket with a later deadline, that one gets no higher
   a chance, and no earlier a place in the ranking.
+- `is_guess` follows the rule above exactly. A chance that isn't marked would be the same whatever
+  the buckets with fewer than 16 completions had seen.
 - `rank` never panics, and fails only if there's no history and the queue isn't empty.
 
 Chances. "Times" here are those in the ranges of a histogram's bins that have weight. A range goes no

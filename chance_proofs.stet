@@ -100,6 +100,59 @@ pub proof fn waiting_is_never_safer(predictor: Predictor, queue: [Command], now:
   }
 }
 
+// A chance that isn't marked as a guess is the same whatever the little-known buckets have seen.
+pub proof fn only_guesses_rest_on_little_history(
+  predictor: Predictor,
+  other: Predictor,
+  queue: [Command],
+  now: u64,
+) {
+  require predictor.knows_the_same_as(other)
+
+  claim if predictor.rank(queue, now) returns first {
+    if other.rank(queue, now) returns second {
+      every a in first {
+        every b in second {
+          a.position != b.position or a.is_guess or a.chance == b.chance
+        }
+      }
+    }
+  }
+
+  prove every count in 0..=queue.size {
+    predictor.has_little_known(queue, count)
+      or predictor.forecast_of(queue, count, now) == other.forecast_of(queue, count, now)
+  } by {
+    well_known_forecasts_agree(predictor, other, queue, count, now)
+  }
+}
+
+// The two differ only in buckets where this one has had fewer than 16 completions.
+spec fn Predictor.knows_the_same_as(self, other: Predictor) -> Bool {
+  every bucket: Bucket {
+    own = @estimates.histogram_of(bucket)
+    own.completion_count < 16 or own == other.estimates.histogram_of(bucket)
+  }
+}
+
+proof fn well_known_forecasts_agree(
+  predictor: Predictor,
+  other: Predictor,
+  queue: [Command],
+  count: Size,
+  now: u64,
+) {
+  require predictor.knows_the_same_as(other), count <= queue.size
+
+  claim predictor.has_little_known(queue, count)
+    or predictor.forecast_of(queue, count, now) == other.forecast_of(queue, count, now)
+
+  if count > 0 and not predictor.has_little_known(queue, count) {
+    well_known_forecasts_agree(predictor, other, queue, count - 1, now)
+    prove predictor.histogram_for(queue[count - 1]) == other.histogram_for(queue[count - 1])
+  }
+}
+
 // The chance is compared with a share of the total weight, so both sides are multiplied by that.
 spec fn Predictor.is_within_bounds(self, risk: Risk, queue: [Command], now: u64) -> Bool {
   command = queue.get(risk.position) else return false

@@ -33,7 +33,8 @@ pub data Risk {
   deadline: u64,
   // Its chance of missing that deadline, in parts in ten thousand.
   chance: Chance,
-  // The chance rests on too little history to be trusted.
+  // The chance rests on a bucket that has had fewer than 16 completions: the command's own, or that
+  // of one ahead of it. It's false if the deadline is before `now`, or if there's none.
   is_guess: Bool,
 }
 
@@ -50,6 +51,7 @@ pub type Predictor { estimates: Estimates }
 // Makes a predictor that has no history.
 export fn Predictor.new() -> Predictor {
   claim not result.estimates.has_history()
+  claim every bucket: Bucket { result.estimates.histogram_of(bucket).completion_count == 0 }
 
   Predictor { estimates: Estimates() }
 }
@@ -110,6 +112,14 @@ export fn Predictor.rank(self, queue: [Command], now: u64) -> List<Risk> fails N
     }
   }
 
+  // A chance that isn't certain is a guess just when it's at or behind a little-known bucket.
+  claim if succeeds {
+    every risk in result {
+      risk.is_guess
+        == (now <= risk.deadline < u64.max_value() and @has_little_known(queue, risk.position + 1))
+    }
+  }
+
   // Equal chances are ranked by the earlier deadline, and then by the earlier position.
   claim if succeeds {
     every place in 1..result.size {
@@ -141,19 +151,32 @@ fn Predictor.assess(self, queue: [Command], now: u64) -> List<Risk> fails NoHist
 
   claim if succeeds { result == @risks_of(queue, now) }
 
-  var forecast = Forecast(now), risks = List<Risk>()
+  var forecast = Forecast(now), risks = List<Risk>(), lacks_history = false
   for position, command in queue {
     invariant every finish in forecast.finish_times { finish >= now }
     invariant forecast == @forecast_of(queue, position, now)
+    invariant lacks_history == @has_little_known(queue, position)
     invariant every index, risk in risks { risk == @risk_of(queue, index, now) }
 
-    quantiles = @estimates.quantiles(command.bucket(), rounding_at(position)) else fail NoHistory {}
+    bucket = command.bucket()
+    quantiles = @estimates.quantiles(bucket, rounding_at(position)) else fail NoHistory {}
     forecast.serve(quantiles, position)
+    if @estimates.is_little_known(bucket) { lacks_history = true }
+
     deadline = command.deadline
-    risks.push(Risk { position, deadline, chance: forecast.miss_chance(deadline), is_guess: false })
+    is_guess = lacks_history and now <= deadline < u64.max_value()
+    risks.push(Risk { position, deadline, chance: forecast.miss_chance(deadline), is_guess })
   }
 
   risks
+}
+
+// One of the first `count` commands is in a bucket that has had fewer than 16 completions.
+spec fn Predictor.has_little_known(self, queue: [Command], count: Int) -> Bool {
+  any position in 0..min(count, queue.size) {
+    bucket = Bucket.of(queue[position].bytes, queue[position].seek_sectors)
+    @estimates.histogram_of(bucket).completion_count < 16
+  }
 }
 
 fn is_riskier(a: Risk, b: Risk) -> Bool {

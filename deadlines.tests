@@ -402,6 +402,15 @@ test "loading a file is the same as recording its lines" (completions: List<Comp
   expect Predictor.load("history") == recorded
 }
 
+test "loaded and recorded completions both count toward a bucket's 16"
+    with Fs, Disk, FileInfo, FileControl = FakeDisk.new() {
+  Fs.files["history"] = copy "4096 0 100000\n".repeat(15).bytes
+  var predictor = Predictor.load("history")
+  expect predictor.marked([small(1)]) == [(0, 0, true)]
+  predictor.record_small(0)
+  expect predictor.marked([small(1)]) == [(0, 0, false)]
+}
+
 test "a file with no completions gives a predictor with no history"
     with Fs, Disk, FileInfo, FileControl = FakeDisk.new() {
   Fs.files["history"] = copy each("", "# bytes sectors ns\n\n").bytes

@@ -20,6 +20,13 @@ pub fn Estimates.record(edit self, bucket: Bucket, nanos: u64) {
   @histograms[index_of(bucket)].record(nanos)
 }
 
+// Only a bucket's own completions count, and not those that it borrows.
+pub fn Estimates.is_little_known(self, bucket: Bucket) -> Bool {
+  claim result == (@histogram_of(bucket).completion_count < 16)
+
+  @histograms[index_of(bucket)].is_little_known()
+}
+
 pub spec fn Estimates.has_history(self) -> Bool {
   @histograms.any(histogram => histogram.has_history)
 }

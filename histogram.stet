@@ -22,6 +22,10 @@ type FineTime = i128 where 0 <= it < (1 << 64) * parts_per_nano
 // How far a bin's range goes on each side of its mean, in the same parts of a nanosecond.
 type Reach = Int where 0 <= it < 1 << 48
 
+// With fewer completions than this, a histogram is too little known to be trusted.
+const enough_completions = 16
+type CompletionCount = u8 where it <= enough_completions
+
 // Each bin has service times that are close together. It takes them to be evenly spread over a
 // range that has their weighted mean and variance, since those are what add up along a queue. The
 // arrays are apart so that decay vectorizes.
@@ -31,7 +35,10 @@ pub type Histogram {
   mean_parts: [u16; bin_count] = [0; bin_count],
   reaches: [Reach; bin_count] = [0; bin_count],
   pub readonly has_history: Bool = false,
+  // This never decays, and stops once there are enough.
+  pub readonly completion_count: CompletionCount = 0,
 }
+  claim @has_history == (@completion_count > 0)
   claim @has_history == @weights.any(weight => weight > 0)
   // However many completions a bin has averaged, its mean is a time that belongs in it.
   claim every bin in 0..bin_count { @weights[bin] == 0 or is_in_bin(@mean_nanos[bin], bin) }
@@ -42,6 +49,7 @@ pub fn Histogram.new() -> Histogram { Histogram {} }
 // Makes every earlier completion count for a little less, and adds this one.
 pub fn Histogram.record(edit self, nanos: u64) {
   claim @has_history
+  claim @completion_count == min(old @completion_count + 1, 16)
 
   // The completion's own bin gains weight, and all that was there before counts for less.
   claim every bin in 0..bin_count {
@@ -89,7 +97,10 @@ pub fn Histogram.record(edit self, nanos: u64) {
   @reaches[bin] = min(reach, max_reach(@mean_nanos[bin]))
   @weights[bin] += fresh_weight
   @has_history = true
+  @completion_count = min(@completion_count + 1, enough_completions)
 }
+
+pub fn Histogram.is_little_known(self) -> Bool { @completion_count < enough_completions }
 
 // `record` in a form that claims can call.
 pub fn Histogram.recorded(self, nanos: u64) -> Histogram {

@@ -79,7 +79,7 @@ spec fn Predictor.risk_of(self, queue: [Command], position: Size, now: u64) -> R
     position,
     deadline,
     chance: @forecast_of(queue, position + 1, now).miss_chance(deadline),
-    is_guess: false,
+    is_guess: now <= deadline < u64.max_value() and @has_little_known(queue, position + 1),
   }
 }
 

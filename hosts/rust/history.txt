@@ -23,3 +23,13 @@
 4096 936000000 14994000
 1048576 45942 12964000
 4096 995000000 10197000
+4096 0 121000
+4096 0 97000
+4096 0 124000
+4096 0 119000
+4096 0 126000
+4096 0 122000
+4096 0 96000
+4096 0 120000
+4096 0 127000
+4096 0 123000

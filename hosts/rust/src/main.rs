@@ -15,7 +15,8 @@ fn print_ranking(predictor: &Predictor, queue: &[Command]) -> Result<(), Box<dyn
     // This demo's clock stands at 0. A real one might be the nanoseconds since an Instant.
     for risk in predictor.rank(queue, 0)? {
         let due_ms = risk.deadline / MILLISECOND;
-        println!("  command {}, due in {due_ms} ms: {:>5}", risk.position, risk.chance);
+        let mark = if risk.is_guess { " (a guess)" } else { "" };
+        println!("  command {}, due in {due_ms} ms: {:>5}{mark}", risk.position, risk.chance);
     }
     Ok(())
 }

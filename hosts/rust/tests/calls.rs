@@ -26,6 +26,21 @@ fn a_loaded_history_ranks_a_queue() {
     assert_eq!(ranked(&predictor, &queue, 0), [(1, 10_000), (0, 0)]);
 }
 
+/// The sample has enough short commands, and enough long seeks once the scheduler has added ten.
+#[test]
+fn the_small_scheduler_shows_which_chances_are_guesses() {
+    let mut scheduler = std::process::Command::new(env!("CARGO_BIN_EXE_scheduler"));
+    let printed = String::from_utf8(scheduler.arg("history.txt").output().unwrap().stdout).unwrap();
+    let marks = |position: usize| -> Vec<bool> {
+        let lines = printed.lines().filter(|line| line.contains(&format!("command {position},")));
+        lines.map(|line| line.ends_with("(a guess)")).collect()
+    };
+    assert_eq!(
+        [0, 1, 2, 3].map(marks),
+        [[false, false], [true, false], [true, true], [true, true]]
+    );
+}
+
 #[test]
 fn each_failure_arrives_as_its_own_type() {
     use stet::Error::Failed;
