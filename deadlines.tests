@@ -417,6 +417,17 @@ test "a file with no completions gives a predictor with no history"
   expect Predictor.load("history").rank([small(5)], 0) fails NoHistory {}
 }
 
+test "a history that a power cut left ending in zeros still loads"
+    with Fs, Disk, FileInfo, FileControl = FakeDisk.new() {
+  Fs.files["history"] = concat(["4096 0 95000\n4096 0 95", List.filled(4000, u8(0))])
+  predictor = Predictor.load("history")
+  expect predictor.last_chance(1, 94_999) == 10_000
+  expect predictor.last_chance(1, 95_000) == 0
+
+  Fs.files["history"] = List.filled(4096, u8(0))
+  expect Predictor.load("history") == Predictor()
+}
+
 // Generated histories are too short to reach a yield, or to fill a bucket.
 test "loading a long file loses no line where it yields"
     with Fs, Disk, FileInfo, FileControl = FakeDisk.new() {

@@ -66,6 +66,24 @@ test "a last line with no newline is still refused if no cut could have left it"
   expect read_back("1 2 3\n{line}") fails :bad_line(2)
 }
 
+fn zeros(count: Int) -> List<u8> { List.filled(count, u8(0)) }
+
+test "zeros that aren't at the very end make a bad line" {
+  rest = each("\n4096 0 1\n", "\n", "\r", " ", "1", "1\u{0}")
+  expect read_back(concat(["4096 0 95000\n", zeros(2), rest])) fails :bad_line(2)
+}
+
+test "a last line may have 1 MiB with its zeros, and no more" {
+  start = each("", "4096 0 95", "# a comment")
+  room = (1 << 20) - start.size
+  expect read_back(concat(["4096 0 95000\n", start, zeros(room)])).size == 1
+  expect read_back(concat([
+    "4096 0 95000\n",
+    start,
+    zeros(each(room + 1, 2 << 20)),
+  ])) fails :bad_line(2)
+}
+
 test "any bytes are either read or refused as a bad line" (contents: List<u8>) {
   _ = read_back(contents) catch error { expect error is :bad_line(_) }
 }
