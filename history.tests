@@ -47,6 +47,7 @@ test "a last line that was cut off gives no false time, and doesn't cost the lin
 
 test "wherever a file is cut off, it gives just the completions whose lines are whole" (
   completions: List<Completion>,
+  zero_count: u16,
 ) {
   ending = each("\n", "\r\n")
   var contents = "# bytes sectors ns{ending}", line_ends = List<Int>()
@@ -58,6 +59,10 @@ test "wherever a file is cut off, it gives just the completions whose lines are 
   size = Sim.below(contents.size + 1)
   whole_lines = line_ends.count(end => end <= size)
   expect read_back(contents.bytes[..size]) == completions[..whole_lines]
+
+  // A power cut can also leave zeros where the rest should be.
+  expect read_back(concat([contents.bytes[..size], zeros(zero_count)]))
+    == completions[..whole_lines]
 }
 
 test "a last line with no newline is still refused if no cut could have left it" {
@@ -71,6 +76,18 @@ fn zeros(count: Int) -> List<u8> { List.filled(count, u8(0)) }
 test "zeros that aren't at the very end make a bad line" {
   rest = each("\n4096 0 1\n", "\n", "\r", " ", "1", "1\u{0}")
   expect read_back(concat(["4096 0 95000\n", zeros(2), rest])) fails :bad_line(2)
+}
+
+test "zeros at the end never change what a file gives, or where it fails" (
+  ending: List<u8>,
+  zero_count: u16,
+) {
+  contents = concat([each("", "\u{feff}", "1 2 3\n", "1 2 3\n4 5", "1 2 3\n# "), ending])
+  expect outcome_of(concat([contents, zeros(zero_count)])) == outcome_of(contents)
+}
+
+fn outcome_of(contents: [u8]) -> Text {
+  "{read_back(contents)}" catch error { "{error}" }
 }
 
 test "a last line may have 1 MiB with its zeros, and no more" {
