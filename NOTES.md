@@ -44,9 +44,9 @@
 - A spread fades as the weights do: an old completion adds to the variance only what it still weighs.
 - Times under 1088 ns are spread no further than a sixteenth of their mean to each side, and those
   over about 67 s are kept as just their mean.
-- A last line with no newline still fails the load if no good line could begin that way, as with the
-  zeros that a power cut can leave.
-- A line of over 1 MiB is a bad line, even if it's a comment.
+- A last line with no newline still fails the load if no good line could begin that way. Zero bytes
+  at the very end of the file don't count, but any others do, outside a comment.
+- A line of over 1 MiB is a bad line, even if it's a comment, or zeros at the file's end.
 - A missing file is an error of its own, and an empty one gives a predictor with no history.
 - The library never writes the history file. Adding new completions to it is the scheduler's job.
 - A long load yields to the caller's other futures about once a millisecond, but each read of the

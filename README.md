@@ -39,7 +39,9 @@ fn main() -> Result<(), Box<dyn std::error::Error>> {
   time: `4096 81920 6200000`. Blank lines and those that begin with `#` are skipped. Any other line
   fails the load, with its number.
 - **End every line with a newline.** A last line without one is taken to be cut off, and is left
-  out. After a crash, truncate the file to its last newline before you append to it.
+  out. Zero bytes at the very end, which a power cut can leave, are ignored, unless they make that
+  line longer than 1 MiB. After a crash, truncate the file to its last newline before you append to
+  it.
 - **The queue** is in the order that the drive will serve it, one command at a time. `now` is when
   the first can start, on the deadlines' clock.
 - **`is_guess` says not to trust a chance.** It's true when the command's own bucket, or that of any
@@ -139,7 +141,8 @@ The proofs assume that memory doesn't run out.
 - That a bin's range has its completions' weighted mean and variance. For hundreds of evenly spread
   times in a mixed order, a lone command's chance is within 1000 of the weighted share that's late.
   From 16 to 65,536 commands deep, it's within 500 of that for a sum of independent times.
-- Reading the file, even one that's cut off, and that loading it is the same as recording its lines.
+- Reading the file, even one that's cut off or ends in zeros, and that loading it is the same as
+  recording its lines.
 - The calls from Rust. There `record` doesn't use Rust's allocator or grow the predictor, but the
   proof that it never allocates doesn't cover Stet's code around the call. A thread's first call of
   the library does allocate, so make one beforehand on a thread that mustn't.

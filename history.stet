@@ -74,8 +74,9 @@ fn read_completions(path: Path, visit: fn(Completion)) {
   })
 
   // A line with no newline may be cut off or still being written, so its numbers can't be trusted.
+  // A power cut can leave zeros after it.
   if lines.next_from_buffer(edit unread, ended: true)
-      and not could_begin_a_line(current_line(lines)) {
+      and not could_begin_a_line(current_line(lines).trim_end_chars("\u{0}")) {
     fail LoadError.bad_line(lines.number)
   }
 }

@@ -67,7 +67,7 @@ test "wherever a file is cut off, it gives just the completions whose lines are 
 
 test "a last line with no newline is still refused if no cut could have left it" {
   line =
-    each("1 2 3 4", "1 -2", "1,2,3", "x", "1 2 18446744073709551616", "1 2 3\r4 5 6\r", "\u{0}")
+    each("1 2 3 4", "1 -2", "1,2,3", "x", "1 2 18446744073709551616", "1 2 3\r4 5 6\r", "x\u{0}")
   expect read_back("1 2 3\n{line}") fails :bad_line(2)
 }
 
