@@ -115,15 +115,5 @@ proof fn distinct_indexes_are_all(indexes: [Int]) {
   pigeonhole_in_range(indexes, index => index, 0, indexes.size)
   prove every index in 0..indexes.size {
     indexes.count_of(index) == 1 and range_list(0, indexes.size).count_of(index) == 1
-  } by {
-    distinct_counts_once(range_list(0, indexes.size), index)
   }
-}
-
-proof fn distinct_counts_once(indexes: [Int], wanted: Int) {
-  require indexes.all_distinct(index => index)
-
-  claim indexes.count_of(wanted) == Int(indexes.has(wanted))
-
-  if indexes.size > 0 { distinct_counts_once(indexes[..indexes.size - 1], wanted) }
 }

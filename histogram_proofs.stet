@@ -27,8 +27,6 @@ pub proof fn quantiles_match_weights(histogram: Histogram, rounding: Rounding, l
   prove quantiles[..fewest].count(nanos => nanos <= limit) == fewest
   prove quantiles[most..].count(nanos => nanos <= limit) == 0
   prove fewest <= count <= most
-  scaling_keeps_order(fewest, count, total)
-  scaling_keeps_order(count, most, total)
 }
 
 // The weight of the bins before the first whose range goes past `limit`.
@@ -128,7 +126,6 @@ proof fn first_shares_are_within(
 
   if bins > 0 {
     first_shares_are_within(histogram, quantiles, rounding, limit, bins - 1)
-    if histogram.weights[bins - 1] == 0 { prove histogram.share_start(bins - 1, rounding) == end }
   }
 }
 
@@ -154,7 +151,6 @@ proof fn last_shares_are_beyond(
 
   if first < bin_count {
     last_shares_are_beyond(histogram, quantiles, rounding, limit, first + 1)
-    if histogram.weights[first] == 0 { prove histogram.share_start(first + 1, rounding) == start }
   }
 }
 
