@@ -41,7 +41,8 @@
 - Where a bucket has hundreds of times in a mixed order, evenly spread over 100 ns or more between
   2 µs and 60 s, a lone command's chance is within 1000 of the weighted share that would be late.
 - Along a queue, spreads add up as independent times do, with no bias.
-- A spread fades as the weights do: an old completion adds to the variance only what it still weighs.
+- A spread fades as the weights do: an old completion adds to the variance only what it still
+  weighs. So once a time stops varying, it takes a few thousand completions to be exact again.
 - Times under 1088 ns are spread no further than a sixteenth of their mean to each side, and those
   over about 67 s are kept as just their mean.
 - A last line with no newline still fails the load if no good line could begin that way. Zero bytes

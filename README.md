@@ -72,20 +72,21 @@ always give the same ranking.
   command whose true chance was about 1600 got under 10 a quarter of the time, and over 8800 another
   quarter.
 
-**Times within 6% of each other are always taken to be evenly spread.** For any other shape, a chance
-near the front of the queue is rough. That matters less further back, where only the mean and the
-variance count. These are the worst errors that were measured for a lone command:
+**Times within 6% of each other are always taken to be evenly spread.** For any other shape, a
+chance near the front of the queue is rough, and a rare slow time can fall outside the range and get
+0. That matters less further back, where only the mean and the variance count. These are the worst
+errors that were measured for a lone command:
 
-| Times between 5.00 and 5.24 ms | Off by |
+| Times that are close together | Off by |
 |-|-:|
-| Evenly spread, in a random order | 600 |
+| Evenly spread, in a random order | 620 |
 | Shaped like a bell | 1000 |
 | Climbing steadily, over 900 completions | 2100 |
 | 5.0 and 5.2 ms by turns | 2900 |
 | 5.0 ms, but 5.2 ms one time in 100 | 5200 |
 
 A predictor takes about 5.9 MB, however long its history. On a test with 5 million lines and 65,536
-queued commands, loading or recording took under 0.2 µs a completion, and ranking 1.5 to 3 µs a
+queued commands, loading or recording took under 0.25 µs a completion, and ranking 2 to 3.5 µs a
 command.
 
 ## What's proved
@@ -111,8 +112,8 @@ Ranking:
   the buckets with fewer than 16 completions had seen.
 - `rank` never panics, and fails only if there's no history and the queue isn't empty.
 
-Chances. "Times" here are those in the ranges of a histogram's bins that have weight. A range goes no
-further than a sixteenth of its mean to each side. It can take in times that were never recorded,
+Chances. "Times" here are those in the ranges of a histogram's bins that have weight. A range goes
+no further than a sixteenth of its mean to each side. It can take in times that were never recorded,
 and leave out ones that were:
 - A chance is from 0 to 10000.
 - A command is predicted from its own bucket, or if that has no history, from the nearest that has.
