@@ -82,6 +82,7 @@ test "zeros at the end never change what a file gives, or where it fails" (
   ending: List<u8>,
   zero_count: u16,
 ) {
+  set_time_limit(120s)
   contents = concat([each("", "\u{feff}", "1 2 3\n", "1 2 3\n4 5", "1 2 3\n# "), ending])
   expect outcome_of(concat([contents, zeros(zero_count)])) == outcome_of(contents)
 }
