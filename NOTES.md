@@ -1,11 +1,7 @@
 # Notes
 
 ## Open questions
-- **Do times that only rise, or only fall, count as "evenly spread"?** They're taken as one of the
-  other shapes, since by weight they're bunched at the newest end. So a lone command's chance can be
-  over 1000 off: 1050 after a climb from 5.00 to 5.24 ms in 200 completions, and 2100 in 900.
-  Drawing from each bucket's last 768 times cured that in a trial, and fitted other shapes too. But
-  ranking took up to 2.1 times as long, and the deepest queues had a bias of up to 1700.
+None.
 
 ## Rules that must always hold
 1. A chance is a whole number from 0 to 10000.
@@ -24,6 +20,10 @@
     a last line with no newline is left out, even if it was complete.
 11. A time that never varies is predicted exactly, at any depth.
 12. A chance that depends on a bucket with fewer than 16 completions is always marked as a guess.
+13. A suggested order has every command exactly once, never swaps a write with a command that shares
+    a sector with it, and never exceeds anyone's patience.
+14. A suggested order never costs more than the caller's own, and its chances are those that ranking
+    it gives.
 
 ## Other rules
 - A command that finishes exactly at its deadline has met it.
@@ -40,6 +40,8 @@
   They're marked as guesses, by the rule in README.md, and are otherwise left as they are.
 - Where a bucket has hundreds of times in a mixed order, evenly spread over 100 ns or more between
   2 µs and 60 s, a lone command's chance is within 1000 of the weighted share that would be late.
+- Times that only rise, or only fall, aren't "evenly spread". By weight they're bunched at the newest
+  end, so they're one of the other shapes, and a lone command's chance can be over 1000 off.
 - Along a queue, spreads add up as independent times do, with no bias.
 - A spread fades as the weights do: an old completion adds to the variance only what it still
   weighs. So once a time stops varying, it takes a few thousand completions to be exact again.
@@ -52,3 +54,20 @@
 - The library never writes the history file. Adding new completions to it is the scheduler's job.
 - A long load yields to the caller's other futures about once a millisecond, but each read of the
   file blocks the thread that polls it.
+
+## Suggested orders
+- A command covers its size in 512-byte sectors, rounded up, and leaves the head just past them. Its
+  seek is the distance, either way, from the head to its first sector.
+- A command's patience is the most commands from behind it that may go ahead of it.
+- An order costs the sum of its chances. The caller's own comes back unless another costs less.
+- Up to 5 commands get the cheapest allowed order. A tie goes to the lower original position at the
+  first place where the orders differ.
+- At any length, a suggestion costs no more than always taking the soonest due of the commands that
+  may go next, or the shortest seek. Their ties go to the earlier position.
+- On the simulated disk, suggestions for 32 commands miss at most 60% as many deadlines as always
+  taking the shortest seek.
+- A suggestion is a guess if any chance in it, or in the caller's order, is one.
+- The same inputs give the same suggestion, and asking changes nothing that has been learned.
+- A suggestion takes under 5 ms for 32 commands, and under 250 ms for 1,024.
+- The failures, in order, are over 1,024 commands, the first command that would leave the head past
+  the largest u64, and no history. An empty queue never fails, costs 0 and isn't a guess.
