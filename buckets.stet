@@ -18,7 +18,7 @@ pub fn Bucket.of(bytes: u64, sectors: u64) -> Bucket {
   Bucket { size: size_bucket(bytes), distance: distance_bucket(sectors) }
 }
 
-const sector_bytes = 512
+pub const sector_bytes = 512
 
 // Bucket 0 goes up to 512 bytes, and each later one up to twice as many as the one before. The last
 // has every size over 8 MiB.

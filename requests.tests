@@ -1,0 +1,33 @@
+fn read_at(first_sector: u64, bytes: u64) -> Request {
+  Request { first_sector, bytes, is_write: false, deadline: 0, patience: 0 }
+}
+
+fn write_at(first_sector: u64, bytes: u64) -> Request {
+  Request { ..read_at(first_sector, bytes), is_write: true }
+}
+
+test "a command covers its size in sectors, rounded up" {
+  (bytes, end) = each((0, 100), (1, 101), (512, 101), (513, 102), (4096, 108), (4097, 109))
+  expect read_at(100, u64(bytes)).end_sector() == end
+  expect read_at(u64.max_value(), u64.max_value()).end_sector() == (1 << 64) - 1 + (1 << 55)
+}
+
+test "a seek is the distance either way" {
+  expect read_at(100, 4096).seek_from(30) == 70
+  expect read_at(30, 4096).seek_from(100) == 70
+  expect read_at(0, 4096).seek_from(u64.max_value()) == u64.max_value()
+}
+
+test "two commands clash if they share a sector and either is a write" {
+  expect write_at(0, 4097).clashes_with(read_at(8, 4096))
+  expect read_at(8, 4096).clashes_with(write_at(0, 4097))
+  expect write_at(3, 1).clashes_with(write_at(0, 4096))
+  expect not write_at(0, 4096).clashes_with(write_at(8, 4096))
+  expect not read_at(0, 4096).clashes_with(read_at(0, 4096))
+}
+
+test "a command of no bytes clashes with nothing, even inside another" {
+  sector = each(u64(0), 3, 8)
+  expect not write_at(sector, 0).clashes_with(write_at(0, 4096))
+  expect not write_at(0, 4096).clashes_with(write_at(sector, 0))
+}
