@@ -1,0 +1,48 @@
+// A slow, plain model of which orders are allowed, which lists each command's sectors.
+
+import ./requests { Request }
+
+type Nearby = Int where 0 <= it < 12
+type SmallSize = Int where 0 <= it <= 4096
+type Due = Int where 0 <= it <= 40
+type Patience = Int where 0 <= it <= 6
+
+// A command in one of two small areas, so that clashes, ties and missed deadlines are all common.
+pub data Crowded {
+  is_far: Bool,
+  sector: Nearby,
+  bytes: SmallSize,
+  is_write: Bool,
+  due_milliseconds: Due?,
+  patience: Patience?,
+}
+
+pub fn Crowded.request(self) -> Request {
+  Request {
+    first_sector: u64(@sector + if @is_far { 1_000_000 } else { 0 }),
+    bytes: u64(@bytes),
+    is_write: @is_write,
+    deadline: @due_milliseconds.map(due => u64(due) * 1_000_000) else u64.max_value(),
+    patience: @patience.map(count => u64(count)) else u64.max_value(),
+  }
+}
+
+pub fn sectors_of(request: Request) -> List<u64> {
+  List.filled_by((Int(request.bytes) + 511) / 512, index => request.first_sector + u64(index))
+}
+
+fn must_keep_order(a: Request, b: Request) -> Bool {
+  (a.is_write or b.is_write) and sectors_of(a).any(sector => sectors_of(b).has(sector))
+}
+
+pub fn positions_of(queue: [Request]) -> List<Size> { List.filled_by(queue.size, index => index) }
+
+// The commands that may follow those that have `gone`.
+pub fn allowed_next(queue: [Request], gone: [Size]) -> List<Size> {
+  waiting = positions_of(queue).filter(position => not gone.has(position))
+  waiting.filter(next => waiting.all(passed => {
+    passed >= next
+      or (gone.count(position => position > passed) < queue[passed].patience
+        and not must_keep_order(queue[passed], queue[next]))
+  }))
+}
