@@ -46,3 +46,32 @@ pub fn allowed_next(queue: [Request], gone: [Size]) -> List<Size> {
         and not must_keep_order(queue[passed], queue[next]))
   }))
 }
+
+// The seek of each command in an order.
+pub fn seeks_of(queue: [Request], order: [Size], start: u64) -> List<u64> {
+  var head = start, seeks = List<u64>()
+  for position in order {
+    first = queue[position].first_sector
+    seeks.push(if first > head { first - head } else { head - first })
+    head = first + u64(sectors_of(queue[position]).size)
+  }
+
+  seeks
+}
+
+pub fn soonest_due_first(queue: [Request]) -> List<Size> {
+  always_least(queue, (_, next) => queue[next].deadline)
+}
+
+pub fn shortest_seek_first(queue: [Request], head: u64) -> List<Size> {
+  always_least(queue, (gone, next) => seeks_of(queue, gone + [next], head)[gone.size])
+}
+
+fn always_least(queue: [Request], measure: fn([Size], Size) -> u64) -> List<Size> {
+  var gone = List<Size>()
+  for _ in queue {
+    gone.push(allowed_next(queue, gone).map(next => (measure(gone, next), next)).sorted()[0].1)
+  }
+
+  gone
+}

@@ -33,3 +33,44 @@ pub fn Request.clashes_with(self, other: Request) -> Bool {
   (@is_write or other.is_write)
     and max(@first_sector, other.first_sector) < min(@end_sector(), other.end_sector())
 }
+
+pub const max_queue_size = 1024
+
+// Why no order could be suggested. These are checked in this order.
+pub type SuggestError =
+  // The queue has over 1,024 commands.
+  | too_long
+  // The command at this position is the first that would leave the head past the largest u64.
+  | past_last_sector(position: Size)
+  // No completion has been recorded, and the queue isn't empty.
+  | no_history
+
+SuggestError is Shown {
+  fn text(self) -> Text {
+    match self {
+      :too_long => "the queue has over {max_queue_size} commands"
+      :past_last_sector(position) => "command {position} would leave the head past the last sector"
+      :no_history => "no completions have been recorded yet"
+    }
+  }
+}
+
+// Commands that an order can be suggested for, and the sector where the head starts.
+pub type Queue { pub readonly requests: [Request], pub readonly head: u64 }
+  claim @requests.size <= max_queue_size
+  claim every request in @requests { request.end_sector() <= u64.max_value() }
+
+pub fn Queue.new(requests: [Request], head: u64) -> Queue fails SuggestError {
+  if requests.size > max_queue_size { fail :too_long }
+  if requests.find_where(request => request.end_sector() > u64.max_value()) is some(position) {
+    fail :past_last_sector(position)
+  }
+
+  Queue { requests, head }
+}
+
+// Where the head is once the commands at these positions have been served.
+pub fn Queue.head_after(self, served: [Size]) -> u64 {
+  last = served.last() else return @head
+  u64(@requests[last].end_sector())
+}

@@ -31,3 +31,13 @@ test "a command of no bytes clashes with nothing, even inside another" {
   expect not write_at(sector, 0).clashes_with(write_at(0, 4096))
   expect not write_at(0, 4096).clashes_with(write_at(sector, 0))
 }
+
+test "a queue is refused for its length, and then for its first command that ends too far" {
+  last = u64.max_value()
+  expect Queue([read_at(last - 8, 4096), read_at(last, 0)], 0).head_after([1, 0]) == last
+
+  requests = [read_at(0, 4096), read_at(last - 7, 4096), read_at(last, 4096)][..]
+  expect Queue(requests, 0) fails :past_last_sector(1)
+  expect Queue(requests + List.filled(1021, requests[0]), 0) fails :past_last_sector(1)
+  expect Queue(requests + List.filled(1022, requests[0]), 0) fails :too_long
+}
