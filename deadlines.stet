@@ -1,11 +1,12 @@
-// Predicts which of a drive's queued commands will miss their deadlines.
+// Predicts which of a drive's queued commands will miss their deadlines, and suggests an order in
+// which fewer will.
 //
 // Sizes are in bytes, seek distances in 512-byte sectors, and times in nanoseconds.
 
 // A panic would cost the scheduler all that its predictor has learned.
 must only panic explicitly
 
-part chance_proofs, ranking_proofs
+part suggestions, chance_proofs, ranking_proofs
 
 import system
 import ./buckets { Bucket }
@@ -13,6 +14,9 @@ import ./estimates { Estimates }
 import ./forecast { Chance, Forecast, rounding_at }
 import ./histogram { Histogram }
 import ./history { Completion, LoadError }
+import ./lineup { Order }
+import ./orders
+import ./requests { Queue, Request, SuggestError }
 
 // A read or a write that's waiting for the drive.
 pub data Command {
@@ -136,6 +140,14 @@ export fn Predictor.rank(self, queue: [Command], now: u64) -> List<Risk> fails N
   var risks = @assess(queue, now)
   risks.sort_with(is_riskier)
   risks
+}
+
+// Suggests an order in which to serve a queue, starting at `now` with the head at sector `head`. It
+// keeps commands that clash in their order, and exceeds nobody's patience. It's the queue's own
+// order unless another costs less.
+export fn Predictor.suggest(self, queue: [Request], now: u64, head: u64) -> Suggestion
+    fails SuggestError {
+  @suggestion_for(Queue(queue, head), now) catch NoHistory(_) { fail SuggestError.no_history }
 }
 
 // Returns each command's risk, in the queue's order.

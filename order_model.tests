@@ -75,3 +75,8 @@ fn always_least(queue: [Request], measure: fn([Size], Size) -> u64) -> List<Size
 
   gone
 }
+
+pub fn is_allowed(queue: [Request], order: [Size]) -> Bool {
+  order.size == queue.size
+    and positions_of(queue).all(place => allowed_next(queue, order[..place]).has(order[place]))
+}

@@ -1,0 +1,60 @@
+// Chooses among orders by the very chances that a ranking would give them.
+
+part of deadlines
+
+// An order for a queue. An order's cost is the sum of its commands' chances.
+pub data Suggestion {
+  // The commands, in the order in which to serve them.
+  steps: List<Step>,
+  cost: u64,
+  // What the queue costs in the order that it was given in.
+  original_cost: u64,
+  // Some chance is a guess, in this order or in the original one.
+  is_guess: Bool,
+}
+
+// One command's entry in a suggestion.
+pub data Step {
+  request: Request,
+  // The command's index in the queue as it was given.
+  position: Size,
+  seek_sectors: u64,
+  // These two are what `rank` gives it in the suggested order.
+  chance: Chance,
+  is_guess: Bool,
+}
+
+fn Predictor.suggestion_for(self, queue: Queue, now: u64) -> Suggestion fails NoHistory {
+  original = @steps_for(queue, orders.as_given(queue), now)
+  var best = copy original
+  for order in [orders.soonest_due_first(queue), orders.shortest_seek_first(queue)] {
+    steps = @steps_for(queue, order, now)
+    if cost_of(steps) < cost_of(best) { best = steps }
+  }
+
+  Suggestion {
+    cost: cost_of(best),
+    original_cost: cost_of(original),
+    is_guess: original.any(step => step.is_guess) or best.any(step => step.is_guess),
+    steps: best,
+  }
+}
+
+fn Predictor.steps_for(self, queue: Queue, order: [Size], now: u64) -> List<Step> fails NoHistory {
+  commands = List.filled_by(order.size, place => {
+    request = queue.requests[order[place]]
+    seek_sectors = request.seek_from(queue.head_after(order[..place]))
+    Command { bytes: request.bytes, seek_sectors, deadline: request.deadline }
+  })
+
+  risks = @assess(commands, now)
+  List.filled_by(order.size, place => Step {
+    request: queue.requests[order[place]],
+    position: order[place],
+    seek_sectors: commands[place].seek_sectors,
+    chance: risks[place].chance,
+    is_guess: risks[place].is_guess,
+  })
+}
+
+fn cost_of(steps: [Step]) -> u64 { steps.sum(step => u64(step.chance)) }

@@ -1,0 +1,181 @@
+import ./deadlines { Command, Predictor, Risk, Suggestion }
+import ./history { Completion }
+import ./order_model { Crowded, positions_of, seeks_of }
+import ./requests { Request }
+
+const millisecond: u64 = 1_000_000
+const far: u64 = 1_000_000
+
+// A drive whose 4 KiB commands take 1 ms with no seek, and 10 ms with a long one.
+fn two_speeds() -> Predictor {
+  var predictor = Predictor()
+  for _ in 0..16 {
+    predictor.record(Completion { bytes: 4096, seek_sectors: 0, service_nanos: millisecond })
+    predictor.record(Completion { bytes: 4096, seek_sectors: far, service_nanos: 10 * millisecond })
+  }
+
+  predictor
+}
+
+fn read_at(first_sector: u64, due_milliseconds: u64? = none) -> Request {
+  deadline = due_milliseconds.map(due => due * millisecond) else u64.max_value()
+  Request { first_sector, bytes: 4096, is_write: false, deadline, patience: 2000 }
+}
+
+fn Suggestion.order(self) -> List<Size> { @steps.map(step => step.position) }
+fn Suggestion.seeks(self) -> List<u64> { @steps.map(step => step.seek_sectors) }
+fn Suggestion.chances(self) -> List<Int> { @steps.map(step => Int(step.chance)) }
+fn Suggestion.costs(self) -> (Int, Int) { (Int(@original_cost), Int(@cost)) }
+
+test "urgent near commands go ahead of a far one that can wait" {
+  suggestion = two_speeds().suggest([read_at(far, 30), read_at(0, 5), read_at(8, 5)], 0, 0)
+  expect suggestion.order() == [1, 2, 0]
+  expect suggestion.seeks() == [0, 0, 999_984]
+  expect suggestion.chances() == [0, 0, 0]
+  expect suggestion.costs() == (20_000, 0)
+  expect not suggestion.is_guess and suggestion.steps.all(step => not step.is_guess)
+}
+
+test "no more commands go ahead of one than its patience allows" {
+  var queue = [Request { ..read_at(far, 30), patience: 1 }, read_at(0, 5), read_at(8, 5)]
+  one_ahead = two_speeds().suggest(queue, 0, 0)
+  expect one_ahead.order() == [1, 0, 2]
+  expect one_ahead.seeks() == [0, 999_992, 1_000_000]
+  expect one_ahead.chances() == [0, 0, 10_000]
+
+  queue[0].patience = 0
+  unmoved = two_speeds().suggest(queue, 0, 0)
+  expect unmoved.order() == [0, 1, 2]
+  expect unmoved.costs() == (20_000, 20_000)
+}
+
+test "a read passes a write only if they share no sector" {
+  var queue = [Request { ..read_at(0, 30), is_write: true }, read_at(8, 1)]
+  apart = two_speeds().suggest(queue, now: 0, head: 8)
+  expect apart.order() == [1, 0] and apart.costs() == (10_000, 0) and apart.is_guess
+
+  queue[0].bytes = 4097
+  overlapping = two_speeds().suggest(queue, now: 0, head: 8)
+  expect overlapping.order() == [0, 1] and overlapping.costs() == (10_000, 10_000)
+
+  queue[0].is_write = false
+  expect two_speeds().suggest(queue, now: 0, head: 8).order() == [1, 0]
+}
+
+test "the queue's own order stays unless another costs strictly less" {
+  cheaper = two_speeds().suggest([read_at(far, 5), read_at(0, 5)], 0, 0)
+  expect cheaper.order() == [1, 0]
+  expect cheaper.chances() == [0, 10_000]
+  expect cheaper.costs() == (20_000, 10_000)
+
+  tied = two_speeds().suggest([read_at(far, 5), read_at(0, 20)], 0, 0)
+  expect tied.order() == [0, 1] and tied.costs() == (10_000, 10_000)
+}
+
+test "a write with no deadline goes early for the read that waits on it" {
+  queue = [read_at(far), Request { ..read_at(0), is_write: true }, read_at(0, 3)]
+  suggestion = two_speeds().suggest(queue, 0, 0)
+  expect suggestion.order() == [1, 2, 0]
+  expect suggestion.seeks() == [0, 8, 999_992]
+  expect suggestion.costs() == (10_000, 0)
+  expect suggestion.steps.map(step => step.is_guess) == [false, true, false] and suggestion.is_guess
+}
+
+test "a suggestion is a guess if only the original order's chances are" {
+  suggestion = two_speeds().suggest([read_at(8, 30), read_at(0, 1)], 0, 0)
+  expect suggestion.order() == [1, 0]
+  expect suggestion.is_guess and suggestion.steps.all(step => not step.is_guess)
+}
+
+test "the longest queue's far command goes last, or as late as its patience allows" {
+  var queue = List.filled_by(1023, index => read_at(8 * u64(index), u64(index) + 1))
+  queue.insert(0, read_at(far))
+  patient = two_speeds().suggest(queue, 0, 0)
+  expect patient.order() == positions_of(queue)[1..] + [0]
+  expect patient.seeks()[1023] == 991_816
+  expect patient.costs() == (10_230_000, 0)
+
+  queue[0].patience = 100
+  impatient = two_speeds().suggest(queue, 0, 0)
+  expect impatient.order()[..=100].has(0) and impatient.cost <= 9_230_000
+}
+
+test "the failures are checked in order: too long, past the last sector, no history" {
+  last = u64.max_value()
+  expect two_speeds().suggest([read_at(last - 8)], 0, 0).seeks() == [last - 8]
+
+  predictor = if each(true, false) { two_speeds() } else { Predictor() }
+  queue = [read_at(0), read_at(last - 7), read_at(last)][..]
+  expect predictor.suggest(queue, 0, 0) fails :past_last_sector(1)
+  expect predictor.suggest(queue + List.filled(1022, read_at(0)), 0, 0) fails :too_long
+  expect Predictor()
+    .suggest([read_at(far, 30), read_at(0, 5), read_at(8, 5)], 0, 0) fails :no_history
+}
+
+test "an empty queue gets an empty order, even with no history" {
+  expect Predictor().suggest([], 0, 0)
+    == Suggestion { steps: [], cost: 0, original_cost: 0, is_guess: false }
+}
+
+// A drive whose times vary, so that chances fall between 0 and 10000.
+fn uneven_drive() -> Predictor {
+  var predictor = Predictor()
+  for count in u64(0)..40 {
+    for (bytes, seek_sectors, fastest) in [
+      (512, 0, 1),
+      (4096, 0, 2),
+      (2048, 4, 3),
+      (2048, far, 6),
+    ] {
+      service_nanos = u64(fastest) * (millisecond + count * 7 % 10 * 100_000)
+      predictor.record(Completion { bytes: u64(bytes), seek_sectors, service_nanos })
+    }
+  }
+
+  predictor
+}
+
+// What `rank` says of an order, in that order.
+fn Predictor.ranked_as(self, queue: [Request], order: [Size], now: u64, head: u64) -> List<Risk> {
+  seeks = seeks_of(queue, order, head)
+  commands = List.filled_by(order.size, place => {
+    request = queue[order[place]]
+    Command { bytes: request.bytes, seek_sectors: seeks[place], deadline: request.deadline }
+  })
+
+  @rank(commands, now).sorted_by(risk => risk.position)
+}
+
+fn total(risks: [Risk]) -> u64 { risks.sum(risk => u64(risk.chance)) }
+
+fn Predictor.expect_a_sound_suggestion(self, queue: [Request], now: u64, head: u64) {
+  suggestion = @suggest(queue, now, head)
+  order = suggestion.order()
+  expect order_model.is_allowed(queue, order)
+  expect suggestion.seeks() == seeks_of(queue, order, head)
+  expect suggestion.steps.all(step => step.request == queue[step.position])
+
+  risks = @ranked_as(queue, order, now, head)
+  original = @ranked_as(queue, positions_of(queue), now, head)
+  expect suggestion.steps.map(step => (step.chance, step.is_guess))
+    == risks.map(risk => (risk.chance, risk.is_guess))
+  expect suggestion.cost == total(risks) and suggestion.original_cost == total(original)
+  expect suggestion.is_guess == (risks + original).any(risk => risk.is_guess)
+  expect suggestion.cost < suggestion.original_cost or order == positions_of(queue)
+
+  for simple in [
+    order_model.soonest_due_first(queue),
+    order_model.shortest_seek_first(queue, head),
+  ] {
+    expect suggestion.cost <= total(@ranked_as(queue, simple, now, head))
+  }
+}
+
+test "a suggestion is allowed, has a ranking's chances, and is no worse than the simple orders" (
+  commands: List<Crowded>,
+  now: u16,
+  head: u8,
+) {
+  queue = commands.map(command => command.request())
+  uneven_drive().expect_a_sound_suggestion(queue, u64(now) * 100, head)
+}
