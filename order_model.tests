@@ -80,3 +80,15 @@ pub fn is_allowed(queue: [Request], order: [Size]) -> Bool {
   order.size == queue.size
     and positions_of(queue).all(place => allowed_next(queue, order[..place]).has(order[place]))
 }
+
+// Every order of the commands, allowed or not.
+pub fn all_orders(queue: [Request]) -> List<List<Size>> {
+  var orders: List<List<Size>> = [[]]
+  for position in positions_of(queue) {
+    orders = orders.flat_map(order => {
+      List.filled_by(order.size + 1, place => order[..place] + [position] + order[place..])
+    })
+  }
+
+  orders
+}

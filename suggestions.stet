@@ -27,7 +27,7 @@ pub data Step {
 fn Predictor.suggestion_for(self, queue: Queue, now: u64) -> Suggestion fails NoHistory {
   original = @steps_for(queue, orders.as_given(queue), now)
   var best = copy original
-  for order in [orders.soonest_due_first(queue), orders.shortest_seek_first(queue)] {
+  for order in candidates(queue) {
     steps = @steps_for(queue, order, now)
     if cost_of(steps) < cost_of(best) { best = steps }
   }
@@ -38,6 +38,15 @@ fn Predictor.suggestion_for(self, queue: Queue, now: u64) -> Suggestion fails No
     is_guess: original.any(step => step.is_guess) or best.any(step => step.is_guess),
     steps: best,
   }
+}
+
+// Five commands have at most 120 orders, which are few enough to try them all.
+const max_size_to_try_all = 5
+
+fn candidates(queue: Queue) -> List<Order> {
+  if queue.requests.size <= max_size_to_try_all { return orders.all_allowed(queue) }
+
+  [orders.soonest_due_first(queue), orders.shortest_seek_first(queue)]
 }
 
 fn Predictor.steps_for(self, queue: Queue, order: [Size], now: u64) -> List<Step> fails NoHistory {

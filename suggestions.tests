@@ -179,3 +179,29 @@ test "a suggestion is allowed, has a ranking's chances, and is no worse than the
   queue = commands.map(command => command.request())
   uneven_drive().expect_a_sound_suggestion(queue, u64(now) * 100, head)
 }
+
+test "up to five commands get the cheapest allowed order, and a tie goes to the lower positions" (
+  commands: [Crowded; 5],
+  head: u8,
+) {
+  predictor = uneven_drive()
+  for size in 1..=5 {
+    queue = commands[..size].map(command => command.request())
+    allowed = order_model.all_orders(queue).filter(order => order_model.is_allowed(queue, order))
+    costed = allowed.map(order => (total(predictor.ranked_as(queue, order, 0, head)), order))
+    suggestion = predictor.suggest(queue, 0, head)
+    expect (suggestion.cost, suggestion.order()) == costed.sorted()[0]
+  }
+}
+
+test "five commands get an order that neither simple one finds" {
+  queue = [
+    read_at(far + 8, 12),
+    read_at(far, 15),
+    read_at(0, 2),
+    read_at(8, 2),
+    read_at(2 * far, 1),
+  ]
+  suggestion = two_speeds().suggest(queue, 0, 0)
+  expect suggestion.order() == [2, 3, 0, 1, 4] and suggestion.cost == 10_000
+}
