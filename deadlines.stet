@@ -17,6 +17,7 @@ import ./history { Completion, LoadError }
 import ./lineup { Order }
 import ./orders
 import ./requests { Queue, Request, SuggestError }
+import ./typical_times { TypicalTimes }
 
 // A read or a write that's waiting for the drive.
 pub data Command {

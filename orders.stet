@@ -1,7 +1,9 @@
 // The orders that a suggestion is chosen from.
 
+import ./buckets { Bucket }
 import ./lineup { Lineup, Order }
-import ./requests { Queue }
+import ./requests { Queue, Request }
+import ./typical_times { TypicalTimes }
 
 pub fn as_given(queue: Queue) -> Order { List.filled_by(queue.requests.size, position => position) }
 
@@ -44,4 +46,32 @@ pub fn shortest_seek_first(queue: Queue) -> Order {
   }
 
   lineup.order
+}
+
+// Always takes the command that best combines being quick from where the head is with having little
+// time to spare. A nanosecond of service counts as much as `thrift` nanoseconds to spare, so a low
+// thrift follows the deadlines, and a high one follows the head.
+pub fn balanced(queue: Queue, now: u64, edit times: TypicalTimes, thrift: u16) -> Order {
+  var lineup = Lineup(queue.requests), clock = now
+  loop {
+    head = queue.head_after(lineup.order)
+    next = lineup.choices().min_by(position => {
+      request = queue.requests[position]
+      nanos = typical_nanos(request, head, edit times)
+      spare = i128(request.deadline) - clock - nanos
+
+      // One that would be late anyway waits, so that it doesn't make others late too.
+      if spare < 0 { (true, i128(nanos)) } else { (false, spare + i128(nanos) * thrift) }
+    }) else break
+
+    // As in a forecast, the clock stops at its end.
+    clock = clock.saturating_add(typical_nanos(queue.requests[next], head, edit times))
+    lineup.add(next)
+  }
+
+  lineup.order
+}
+
+fn typical_nanos(request: Request, head: u64, edit times: TypicalTimes) -> u64 {
+  times.nanos_for(Bucket.of(request.bytes, request.seek_from(head)))
 }

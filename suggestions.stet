@@ -27,7 +27,7 @@ pub data Step {
 fn Predictor.suggestion_for(self, queue: Queue, now: u64) -> Suggestion fails NoHistory {
   original = @steps_for(queue, orders.as_given(queue), now)
   var best = copy original
-  for order in candidates(queue) {
+  for order in @candidates(queue, now) {
     steps = @steps_for(queue, order, now)
     if cost_of(steps) < cost_of(best) { best = steps }
   }
@@ -43,10 +43,17 @@ fn Predictor.suggestion_for(self, queue: Queue, now: u64) -> Suggestion fails No
 // Five commands have at most 120 orders, which are few enough to try them all.
 const max_size_to_try_all = 5
 
-fn candidates(queue: Queue) -> List<Order> {
+// Which balance is best depends on how overloaded the queue is, so several are tried.
+const thrifts: [u16; 6] = [2, 4, 8, 16, 64, 256]
+
+fn Predictor.candidates(self, queue: Queue, now: u64) -> List<Order> {
+  proved require queue.requests.is_empty() or @estimates.has_history()
+
   if queue.requests.size <= max_size_to_try_all { return orders.all_allowed(queue) }
 
-  [orders.soonest_due_first(queue), orders.shortest_seek_first(queue)]
+  var times = TypicalTimes(@estimates)
+  balanced = thrifts.map(thrift => orders.balanced(queue, now, edit times, thrift))
+  [orders.soonest_due_first(queue), orders.shortest_seek_first(queue)] + balanced
 }
 
 fn Predictor.steps_for(self, queue: Queue, order: [Size], now: u64) -> List<Step> fails NoHistory {

@@ -205,3 +205,32 @@ test "five commands get an order that neither simple one finds" {
   suggestion = two_speeds().suggest(queue, 0, 0)
   expect suggestion.order() == [2, 3, 0, 1, 4] and suggestion.cost == 10_000
 }
+
+test "in a longer queue, a hopeless command waits and a near one that can wait does too" {
+  var queue = List.filled_by(6, index => read_at(far + 8 * u64(index), 10 + u64(index)))
+  queue.extend([read_at(0, 900), read_at(3 * far, 5)])
+  suggestion = two_speeds().suggest(queue.reversed(), 0, 0)
+  expect suggestion.order()[..6] == [7, 6, 5, 4, 3, 2] and suggestion.cost == 10_000
+}
+
+test "any numbers get a sound suggestion, unless the head would pass the last sector" (
+  requests: List<Request>,
+  times: List<u64>,
+  now: u64,
+  head: u64,
+) {
+  var predictor = two_speeds()
+  for service_nanos in times {
+    predictor.record(Completion { bytes: head, seek_sectors: now, service_nanos })
+  }
+
+  ends = requests.map(request => request.first_sector + (i128(request.bytes) + 511) / 512)
+  if ends.find_where(end => end > u64.max_value()) is some(position) {
+    expect predictor.suggest(requests, now, head) fails :past_last_sector(position)
+  }
+
+  queue = positions_of(requests).filter(at => ends[at] <= u64.max_value()).map(at => requests[at])
+  suggestion = predictor.suggest(queue, now, head)
+  expect suggestion.order().sorted() == positions_of(queue)
+  expect suggestion.cost <= suggestion.original_cost
+}

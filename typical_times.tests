@@ -1,0 +1,27 @@
+const small = Bucket.of(4096, 0)
+const distant = Bucket.of(4096, 1 << 30)
+
+test "a typical time is near the mean, and a bucket with no history borrows one" {
+  var estimates = Estimates()
+  for count in 0..2000 {
+    estimates.record(small, if count % 2 == 0 { 1_000_000 } else { 3_000_000 })
+  }
+
+  estimates.record(distant, u64.max_value())
+
+  var times = TypicalTimes(estimates)
+  for _ in 0..2 {
+    expect 1_990_000 <= times.nanos_for(small) <= 2_010_000
+    expect times.nanos_for(distant) == u64.max_value()
+    expect times.nanos_for(Bucket.of(512, 1)) == times.nanos_for(small)
+  }
+}
+
+test "a long stall doesn't change a typical time" {
+  var estimates = Estimates()
+  for _ in 0..200 { estimates.record(small, 1_000_000) }
+  estimates.record(small, 30_000_000_000)
+
+  var times = TypicalTimes(estimates)
+  expect times.nanos_for(small) == 1_000_000
+}
