@@ -1,5 +1,6 @@
 //! Tries suggested orders on a simulated hard disk. Run with `--nocapture` to see the numbers.
 
+use std::time::{Duration, Instant};
 use stet_deadlines::{Completion, Predictor, Request};
 
 const SECTORS: u64 = 1 << 31;
@@ -127,4 +128,54 @@ fn so_do_those_for_longer_queues_and_after_a_stall() {
     predictor.record(&Completion { bytes: 128 << 10, seek_sectors: 0, service_nanos }).unwrap();
     let (suggested, nearest) = disk.compare(&predictor, 32, 100);
     assert!(suggested * 100 <= nearest * 60);
+}
+
+/// Takes the quickest of several calls, since other tests are running.
+fn expect_in_time(name: &str, predictor: &Predictor, queue: &[Request], head: u64) {
+    let time_a_call = |_| {
+        let start = Instant::now();
+        predictor.suggest(queue, 0, head).unwrap();
+        start.elapsed()
+    };
+    let (calls, limit_ms) = if queue.len() <= 32 { (200, 5) } else { (10, 250) };
+    let quickest = (0..calls).map(time_a_call).min().unwrap();
+    println!("{} {name} commands: {quickest:?}", queue.len());
+    assert!(quickest < Duration::from_millis(limit_ms));
+}
+
+#[test]
+fn an_ordinary_queue_gets_its_suggestion_in_time() {
+    let mut disk = Disk { random_state: 7 };
+    let predictor = disk.teach_a_predictor();
+    for length in [5, 32, 1024] {
+        let (queue, head) = disk.draw_a_queue(length);
+        expect_in_time("ordinary", &predictor, &queue, head);
+    }
+}
+
+/// Every bin of a histogram is in use, and the commands are writes of many sizes and distances,
+/// whose buckets all have to borrow.
+#[test]
+fn an_awkward_queue_gets_its_suggestion_in_time() {
+    let mut disk = Disk { random_state: 8 };
+    let mut predictor = Predictor::new().unwrap();
+    for (size, distance) in (0..16).step_by(2).flat_map(|s| (0..39).map(move |d| (s, d))) {
+        for count in 0..2000 {
+            let bin_start = (16 + count * 7 % 16) << (6 + count * 7 / 16 % 26);
+            let service_nanos = bin_start + disk.below(bin_start / 32);
+            let (bytes, seek_sectors) = (512 << size, 1 << distance);
+            predictor.record(&Completion { bytes, seek_sectors, service_nanos }).unwrap();
+        }
+    }
+
+    for length in [32, 1024] {
+        let queue = (0..length).map(|index| Request {
+            first_sector: (1 << (15 + index % 25)) + ((index / 25) << 15),
+            bytes: 1024 << (2 * disk.below(8)),
+            is_write: true,
+            deadline: disk.below(length * 5000 * MILLISECOND),
+            patience: u64::MAX,
+        });
+        expect_in_time("awkward", &predictor, &queue.collect::<Vec<_>>(), 0);
+    }
 }
