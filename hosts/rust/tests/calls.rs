@@ -1,7 +1,7 @@
 //! Calls the built library as a scheduler would.
 
 use std::{fs, future::poll_fn, future::Future, path::Path, sync::RwLock, task::Poll, thread};
-use stet_deadlines::{stet, Command, Completion, LoadError, Predictor};
+use stet_deadlines::{stet, Command, Completion, LoadError, Predictor, Request, SuggestError};
 
 fn load(path: &str) -> Result<Predictor, stet::Error<LoadError>> {
     stet::block_on(Predictor::load(path))
@@ -39,6 +39,45 @@ fn the_small_scheduler_shows_which_chances_are_guesses() {
         [0, 1, 2, 3].map(marks),
         [[false, false], [true, false], [true, true], [true, true]]
     );
+}
+
+#[test]
+fn the_small_scheduler_shows_a_suggestion() {
+    let mut scheduler = std::process::Command::new(env!("CARGO_BIN_EXE_scheduler"));
+    let printed = String::from_utf8(scheduler.arg("history.txt").output().unwrap().stdout).unwrap();
+    assert_eq!(
+        printed.lines().skip_while(|line| !line.contains("suggested")).collect::<Vec<_>>(),
+        [
+            "A suggested order costs 0, where the queue's own costs 20000:",
+            "  position 1, after a seek of 0:     0",
+            "  position 2, after a seek of 0:     0",
+            "  position 0, after a seek of 799999984:     0",
+        ]
+    );
+}
+
+#[test]
+fn each_failure_to_suggest_is_told_apart() {
+    use stet::Error::Failed;
+
+    let predictor = Predictor::new().unwrap();
+    let suggest = |sectors: &[u64]| {
+        let read = |&first_sector| Request {
+            first_sector,
+            bytes: 1,
+            is_write: false,
+            deadline: 0,
+            patience: 0,
+        };
+        predictor.suggest(&sectors.iter().map(read).collect::<Vec<_>>(), 0, 0)
+    };
+    assert!(matches!(suggest(&[u64::MAX; 1025]), Err(Failed(SuggestError::TooLong))));
+    assert!(matches!(
+        suggest(&[0, u64::MAX]),
+        Err(Failed(SuggestError::PastLastSector { position: 1 }))
+    ));
+    assert!(matches!(suggest(&[0]), Err(Failed(SuggestError::NoHistory))));
+    assert!(suggest(&[]).unwrap().steps.is_empty());
 }
 
 #[test]
@@ -123,4 +162,31 @@ fn some_threads_record_while_others_rank() {
         alone.record(&completion(200_000)).unwrap();
     }
     assert_eq!(ranked(&shared.read().unwrap(), &queue, 0), ranked(&alone, &queue, 0));
+}
+
+#[test]
+fn threads_that_ask_at_once_get_the_same_suggestion_and_change_nothing() {
+    let predictor = load("history.txt").unwrap();
+    let queue = (0..12).map(|index| Request {
+        first_sector: index % 3 * 400_000_000 + index / 3 * 8,
+        bytes: 4096,
+        is_write: index % 2 == 0,
+        deadline: (12 - index) * 5_000_000,
+        patience: 6,
+    });
+    let queue: Vec<_> = queue.collect();
+    let alone = predictor.suggest(&queue, 0, 0).unwrap();
+    assert!(alone.cost < alone.original_cost);
+
+    thread::scope(|scope| {
+        for _ in 0..4 {
+            scope.spawn(|| {
+                assert!((0..25).all(|_| predictor.suggest(&queue, 0, 0).unwrap() == alone))
+            });
+        }
+    });
+
+    let (untouched, commands) =
+        (load("history.txt").unwrap(), [command(120_000), command(230_000)]);
+    assert_eq!(ranked(&predictor, &commands, 0), ranked(&untouched, &commands, 0));
 }
