@@ -1,5 +1,7 @@
 // Builds an order one command at a time, from just those that are allowed to go next.
 
+part lineup_proofs
+
 import ./requests { Request }
 
 // The commands of a queue, by their original positions.
@@ -16,8 +18,20 @@ pub type Lineup {
   // For each position, how many commands ahead of it clash with it and are still waiting.
   blockers: List<Size>,
 }
+  claim is_built_by_the_rules(@queue, @order)
+  claim @order.size + @waiting.size == @queue.size
+  claim @overtaken.size == @queue.size and @blockers.size == @queue.size
+  claim is_rising(@waiting)
+  claim every position in @waiting { position < @queue.size }
+  claim every position in 0..@queue.size { @waiting.has(position) != @order.has(position) }
+  claim every position in @waiting { @overtaken[position] == count_behind(@order, position) }
+  claim every position in @waiting {
+    @blockers[position] == count_blockers(@queue, @waiting, position)
+  }
 
 pub fn Lineup.new(queue: [Request]) -> Lineup {
+  claim result.queue == queue and result.order.is_empty()
+
   Lineup {
     queue,
     order: [],
@@ -32,10 +46,34 @@ pub fn Lineup.new(queue: [Request]) -> Lineup {
 // Returns the commands that may go next, in the queue's order. The first that's waiting always may,
 // so this is empty only once all have gone.
 pub fn Lineup.choices(self) -> List<Size> {
+  claim every position: Size {
+    result.has(position) == may_go_next(@queue, @order, position)
+  }
+
+  claim is_rising(result)
+  claim result.is_empty() == (@order.size == @queue.size)
+
+  prove every position in @waiting {
+    @blockers[position] == 0 or not may_go_next(@queue, @order, position)
+  } by {
+    blocked_command_may_not_go(self, position)
+  }
+
   var choices = List<Size>()
-  for position in @waiting {
+  for index, position in @waiting {
+    invariant is_rising(choices)
+    invariant every choice in choices { @waiting[..index].has(choice) and @blockers[choice] == 0 }
+    invariant every ahead in @waiting[..index] {
+      @overtaken[ahead] < @queue[ahead].patience and (@blockers[ahead] > 0 or choices.has(ahead))
+    }
+
     if @blockers[position] == 0 { choices.push(position) }
-    if @overtaken[position] >= @queue[position].patience { break }
+    if @overtaken[position] >= @queue[position].patience {
+      prove not @order.has(position) and count_behind(@order, position) >= @queue[position].patience
+      prove every later in position + 1..@queue.size { not may_go_next(@queue, @order, later) }
+      prove every each in @waiting { each > position or @waiting[..=index].has(each) }
+      break
+    }
   }
 
   choices
@@ -43,9 +81,24 @@ pub fn Lineup.choices(self) -> List<Size> {
 
 // Has one of the choices go next.
 pub fn Lineup.add(edit self, next: Size) {
+  proved require may_go_next(@queue, @order, next)
+  claim @queue == old @queue and @order == old @order + [next]
+
+  prove @waiting.has(next)
+  proof rising_has_it_once(@waiting, next)
   @order.push(next)
   @waiting.retain(position => position != next)
-  for position in @waiting {
+  for index, position in @waiting {
+    invariant @overtaken.size == @queue.size and @blockers.size == @queue.size
+    invariant every at, each in @waiting {
+      @overtaken[each] == count_behind(if at < index { @order } else { old @order }, each)
+    }
+
+    invariant every at, each in @waiting {
+      @blockers[each]
+        == count_blockers(@queue, if at < index { @waiting } else { old @waiting }, each)
+    }
+
     if position < next {
       @overtaken[position] += 1
     } else if @queue[next].clashes_with(@queue[position]) {

@@ -30,9 +30,18 @@ pub fn Request.seek_from(self, head: u64) -> u64 {
 
 // Swapping two that clash would read stale data or lose a write.
 pub fn Request.clashes_with(self, other: Request) -> Bool {
+  claim result
+    == ((@is_write or other.is_write)
+      and any sector: i128 { @covers(sector) and other.covers(sector) })
+
+  spec first = i128(max(@first_sector, other.first_sector))
+  prove if first < min(@end_sector(), other.end_sector()) { @covers(first) and other.covers(first) }
   (@is_write or other.is_write)
     and max(@first_sector, other.first_sector) < min(@end_sector(), other.end_sector())
 }
+
+// One of its bytes is in this sector.
+spec fn Request.covers(self, sector: Int) -> Bool { 0 <= (sector - @first_sector) * 512 < @bytes }
 
 pub const max_queue_size = 1024
 
