@@ -106,3 +106,13 @@ pub fn Lineup.add(edit self, next: Size) {
     }
   }
 }
+
+// `add` in a form that leaves this lineup as it is.
+pub fn Lineup.followed_by(self, next: Size) -> Lineup {
+  proved require may_go_next(@queue, @order, next)
+  claim result.queue == @queue and result.order == @order + [next]
+
+  var longer = copy self
+  longer.add(next)
+  longer
+}

@@ -1,59 +1,181 @@
 // The orders that a suggestion is chosen from.
 
 import ./buckets { Bucket }
-import ./lineup { Lineup, Order }
-import ./requests { Queue, Request }
+import ./lineup {
+  Lineup, Order, allowed_orders_can_be_built, is_allowed, is_built_by_the_rules, may_go_next,
+  whole_lineups_are_allowed,
+}
+import ./requests { Queue, Request, seek_after }
 import ./typical_times { TypicalTimes }
 
-pub fn as_given(queue: Queue) -> Order { List.filled_by(queue.requests.size, position => position) }
+pub fn as_given(queue: Queue) -> Order {
+  claim is_allowed(queue.requests, result)
+  claim every place, position in result { position == place }
+
+  order: Order = List.filled_by(queue.requests.size, position => position)
+  proof whole_lineups_are_allowed(queue.requests, order)
+  order
+}
 
 // Returns every allowed order. Of any two, the one with the lower position at the first place where
 // they differ comes first.
 pub fn all_allowed(queue: Queue) -> List<Order> {
-  var lineups: List<Lineup> = [Lineup(queue.requests)]
-  for _ in queue.requests {
-    var longer = List<Lineup>()
-    for lineup in lineups {
-      for next in lineup.choices() {
-        var branch = copy lineup
-        branch.add(next)
-        longer.push(branch)
+  claim every order in result { is_allowed(queue.requests, order) }
+  claim every order: Order {
+    if is_allowed(queue.requests, order) { result.has(order) }
+  }
+
+  claim are_in_order(result)
+
+  all_that_finish(Lineup(queue.requests))
+}
+
+fn all_that_finish(lineup: Lineup) -> List<Order> {
+  decreases lineup.queue.size - lineup.order.size
+  claim terminates
+  claim every order in result { finishes(order, lineup.queue, lineup.order) }
+  claim every order: Order {
+    if finishes(order, lineup.queue, lineup.order) { result.has(order) }
+  }
+
+  claim are_in_order(result)
+
+  spec place = lineup.order.size
+  if lineup.order.size == lineup.queue.size {
+    proof whole_lineups_are_allowed(lineup.queue, lineup.order)
+    return [lineup.order]
+  }
+
+  choices = lineup.choices()
+  var orders = List<Order>()
+  for index, next in choices {
+    invariant every order in orders {
+      finishes(order, lineup.queue, lineup.order) and choices[..index].has(order[place])
+    }
+
+    invariant every order: Order {
+      if finishes(order, lineup.queue, lineup.order) and choices[..index].has(order[place]) {
+        orders.has(order)
       }
     }
 
-    lineups = longer
+    invariant are_in_order(orders)
+
+    more = all_that_finish(lineup.followed_by(next))
+    prove every order: Order {
+      finishes(order, lineup.queue, lineup.order + [next])
+        == (finishes(order, lineup.queue, lineup.order) and order[place] == next)
+    }
+
+    prove every a in orders {
+      every b in more { comes_before(a, b) }
+    } by {
+      prove a[place] < b[place]
+    }
+
+    orders.append(more)
   }
 
-  lineups.map(lineup => lineup.order)
+  prove every order: Order {
+    if finishes(order, lineup.queue, lineup.order) { choices.has(order[place]) }
+  } by {
+    allowed_orders_can_be_built(lineup.queue, order)
+    prove order[..place] == lineup.order
+    prove may_go_next(lineup.queue, order[..place], order[place])
+  }
+
+  orders
+}
+
+// It's an allowed order that begins with `start`.
+spec fn finishes(order: [Size], queue: [Request], start: [Size]) -> Bool {
+  is_allowed(queue, order)
+    and start.size <= order.size
+    and every place, position in start { order[place] == position }
+}
+
+pub spec fn are_in_order(orders: [Order]) -> Bool {
+  every later in 0..orders.size {
+    every earlier in 0..later { comes_before(orders[earlier], orders[later]) }
+  }
+}
+
+// It has the lower position at the first place where they differ.
+pub spec fn comes_before(a: [Size], b: [Size]) -> Bool {
+  any place in 0..min(a.size, b.size) {
+    a[place] < b[place] and every same in 0..place { a[same] == b[same] }
+  }
 }
 
 // Here and below, `min_by` gives a tie to the earlier position.
 pub fn soonest_due_first(queue: Queue) -> Order {
+  claim is_allowed(queue.requests, result)
+  claim every place, next in result { is_soonest_due(queue, result[..place], next) }
+
   var lineup = Lineup(queue.requests)
   while lineup.choices().min_by(position => queue.requests[position].deadline) is some(next) {
+    decreases queue.requests.size - lineup.order.size
+    invariant lineup.queue == queue.requests
+    invariant every place, gone in lineup.order {
+      is_soonest_due(queue, lineup.order[..place], gone)
+    }
+
     lineup.add(next)
   }
 
+  proof whole_lineups_are_allowed(queue.requests, lineup.order)
   lineup.order
 }
 
 pub fn shortest_seek_first(queue: Queue) -> Order {
+  claim is_allowed(queue.requests, result)
+  claim every place, next in result { has_shortest_seek(queue, result[..place], next) }
+
   var lineup = Lineup(queue.requests)
   loop {
+    decreases queue.requests.size - lineup.order.size
+    invariant lineup.queue == queue.requests
+    invariant every place, gone in lineup.order {
+      has_shortest_seek(queue, lineup.order[..place], gone)
+    }
+
     head = queue.head_after(lineup.order)
     next = lineup.choices().min_by(position => queue.requests[position].seek_from(head)) else break
     lineup.add(next)
   }
 
+  proof whole_lineups_are_allowed(queue.requests, lineup.order)
   lineup.order
+}
+
+spec fn is_soonest_due(queue: Queue, gone: [Size], next: Size) -> Bool {
+  next < queue.requests.size and every other in 0..queue.requests.size {
+    if may_go_next(queue.requests, gone, other) {
+      (queue.requests[next].deadline, next) <= (queue.requests[other].deadline, other)
+    }
+  }
+}
+
+spec fn has_shortest_seek(queue: Queue, gone: [Size], next: Size) -> Bool {
+  every other in 0..queue.requests.size {
+    if may_go_next(queue.requests, gone, other) {
+      (seek_after(queue.requests, queue.head, gone, next), next)
+        <= (seek_after(queue.requests, queue.head, gone, other), other)
+    }
+  }
 }
 
 // Always takes the command that best combines being quick from where the head is with having little
 // time to spare. A nanosecond of service counts as much as `thrift` nanoseconds to spare, so a low
 // thrift follows the deadlines, and a high one follows the head.
 pub fn balanced(queue: Queue, now: u64, edit times: TypicalTimes, thrift: u16) -> Order {
+  claim is_allowed(queue.requests, result)
+
   var lineup = Lineup(queue.requests), clock = now
   loop {
+    decreases queue.requests.size - lineup.order.size
+    invariant lineup.queue == queue.requests
+
     head = queue.head_after(lineup.order)
     next = lineup.choices().min_by(position => {
       request = queue.requests[position]
@@ -69,6 +191,7 @@ pub fn balanced(queue: Queue, now: u64, edit times: TypicalTimes, thrift: u16) -
     lineup.add(next)
   }
 
+  proof whole_lineups_are_allowed(queue.requests, lineup.order)
   lineup.order
 }
 

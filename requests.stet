@@ -70,6 +70,8 @@ pub type Queue { pub readonly requests: [Request], pub readonly head: u64 }
   claim every request in @requests { request.end_sector() <= u64.max_value() }
 
 pub fn Queue.new(requests: [Request], head: u64) -> Queue fails SuggestError {
+  claim if succeeds { result.requests == requests and result.head == head }
+
   if requests.size > max_queue_size { fail :too_long }
   if requests.find_where(request => request.end_sector() > u64.max_value()) is some(position) {
     fail :past_last_sector(position)
@@ -80,6 +82,16 @@ pub fn Queue.new(requests: [Request], head: u64) -> Queue fails SuggestError {
 
 // Where the head is once the commands at these positions have been served.
 pub fn Queue.head_after(self, served: [Size]) -> u64 {
+  proved require every position in served { position < @requests.size }
+
   last = served.last() else return @head
   u64(@requests[last].end_sector())
+}
+
+// The seek of the command at `next`, once those at these positions have been served.
+pub spec fn seek_after(requests: [Request], head: u64, served: [Size], next: Size) -> Int {
+  request = requests.get(next) else return 0
+  last = served.last() else return (Int(request.first_sector) - head).abs()
+  before = requests.get(last) else return 0
+  (Int(request.first_sector) - before.first_sector - (before.bytes + 511) / 512).abs()
 }
