@@ -6,7 +6,7 @@
 // A panic would cost the scheduler all that its predictor has learned.
 must only panic explicitly
 
-part suggestions, chance_proofs, ranking_proofs
+part suggestions, chance_proofs, ranking_proofs, suggestion_proofs
 
 import system
 import ./buckets { Bucket }
@@ -14,9 +14,9 @@ import ./estimates { Estimates }
 import ./forecast { Chance, Forecast, rounding_at }
 import ./histogram { Histogram }
 import ./history { Completion, LoadError }
-import ./lineup { Order }
-import ./orders
-import ./requests { Queue, Request, SuggestError }
+import ./lineup { Order, is_allowed, single_item_is_not_earlier }
+import ./orders { are_in_order, comes_before }
+import ./requests { Queue, Request, SuggestError, max_queue_size, seek_after }
 import ./typical_times { TypicalTimes }
 
 // A read or a write that's waiting for the drive.
@@ -148,6 +148,34 @@ export fn Predictor.rank(self, queue: [Command], now: u64) -> List<Risk> fails N
 // order unless another costs less.
 export fn Predictor.suggest(self, queue: [Request], now: u64, head: u64) -> Suggestion
     fails SuggestError {
+  claim terminates
+
+  // The failures are checked in this order.
+  claim if queue.size > 1024 {
+    fails :too_long
+  } else if queue.find_where(request => request.end_sector() > u64.max_value()) is some(first) {
+    fails :past_last_sector(position) and position == first
+  } else if not queue.is_empty() and not @estimates.has_history() {
+    fails :no_history
+  } else {
+    succeeds
+  }
+
+  claim if succeeds { is_allowed(queue, order_of(result.steps)) }
+  claim if succeeds { @is_account_of(result, queue, now, head) }
+
+  // It never costs more than the queue's own order, and is that order unless it costs less.
+  claim if succeeds {
+    result.cost < result.original_cost
+      or (result.cost == result.original_cost and order_of(result.steps) == own_order(queue))
+  }
+
+  claim if succeeds and queue.size <= 5 { @is_cheapest(order_of(result.steps), queue, now, head) }
+
+  claim if succeeds {
+    @is_within_simple_orders(result.cost, Queue(queue, head), now)
+  }
+
   @suggestion_for(Queue(queue, head), now) catch NoHistory(_) { fail SuggestError.no_history }
 }
 

@@ -120,7 +120,7 @@ proof fn waiting_command_is_respected(
   }
 }
 
-proof fn single_item_is_not_earlier(items: [Size], place: Size) {
+pub proof fn single_item_is_not_earlier(items: [Size], place: Size) {
   require place < items.size, items.count_of(items[place]) == 1
 
   claim not items[..place].has(items[place])

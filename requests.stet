@@ -70,7 +70,13 @@ pub type Queue { pub readonly requests: [Request], pub readonly head: u64 }
   claim every request in @requests { request.end_sector() <= u64.max_value() }
 
 pub fn Queue.new(requests: [Request], head: u64) -> Queue fails SuggestError {
-  claim if succeeds { result.requests == requests and result.head == head }
+  claim if requests.size > max_queue_size {
+    fails :too_long
+  } else if requests.find_where(request => request.end_sector() > u64.max_value()) is some(first) {
+    fails :past_last_sector(position) and position == first
+  } else {
+    succeeds and result.requests == requests and result.head == head
+  }
 
   if requests.size > max_queue_size { fail :too_long }
   if requests.find_where(request => request.end_sector() > u64.max_value()) is some(position) {

@@ -25,11 +25,53 @@ pub data Step {
 }
 
 fn Predictor.suggestion_for(self, queue: Queue, now: u64) -> Suggestion fails NoHistory {
+  spec requests = queue.requests
+  spec head = queue.head
+
+  claim fails == (not requests.is_empty() and not @estimates.has_history())
+  claim if succeeds { is_allowed(requests, order_of(result.steps)) }
+  claim if succeeds { @is_account_of(result, requests, now, head) }
+  claim if succeeds {
+    result.cost < result.original_cost
+      or (result.cost == result.original_cost and order_of(result.steps) == own_order(requests))
+  }
+
+  claim if succeeds and requests.size <= 5 {
+    @is_cheapest(order_of(result.steps), requests, now, head)
+  }
+
+  claim if succeeds { @is_within_simple_orders(result.cost, queue, now) }
+
   original = @steps_for(queue, orders.as_given(queue), now)
   var best = copy original
-  for order in @candidates(queue, now) {
+  candidates = @candidates(queue, now)
+  for index, order in candidates {
+    invariant is_allowed(requests, order_of(best))
+    invariant @are_steps_of(best, order_of(best), requests, now, head)
+    invariant cost_of(best) == @cost_in(order_of(best), requests, now, head)
+    invariant cost_of(best) < cost_of(original) or best == original
+    invariant every tried in candidates[..index] {
+      cost_of(best) <= @cost_in(tried, requests, now, head)
+    }
+
+    invariant if requests.size <= 5 {
+      best == original or any found in 0..index {
+        candidates[found] == order_of(best) and every tried in candidates[..found] {
+          cost_of(best) < @cost_in(tried, requests, now, head)
+        }
+      }
+    }
+
     steps = @steps_for(queue, order, now)
     if cost_of(steps) < cost_of(best) { best = steps }
+  }
+
+  prove every other: Order {
+    if is_allowed(requests, other) and other != own_order(requests) {
+      comes_before(own_order(requests), other)
+    }
+  } by {
+    own_order_comes_first(requests, other)
   }
 
   Suggestion {
@@ -48,6 +90,14 @@ const thrifts: [u16; 6] = [2, 4, 8, 16, 64, 256]
 
 fn Predictor.candidates(self, queue: Queue, now: u64) -> List<Order> {
   proved require queue.requests.is_empty() or @estimates.has_history()
+  claim every order in result { is_allowed(queue.requests, order) }
+  claim if orders.soonest_due_first(queue) returns simple { result.has(simple) }
+  claim if orders.shortest_seek_first(queue) returns simple { result.has(simple) }
+  claim if queue.requests.size <= 5 {
+    are_in_order(result) and every order: Order {
+      if is_allowed(queue.requests, order) { result.has(order) }
+    }
+  }
 
   if queue.requests.size <= max_size_to_try_all { return orders.all_allowed(queue) }
 
@@ -57,12 +107,24 @@ fn Predictor.candidates(self, queue: Queue, now: u64) -> List<Order> {
 }
 
 fn Predictor.steps_for(self, queue: Queue, order: [Size], now: u64) -> List<Step> fails NoHistory {
+  proved require is_allowed(queue.requests, order)
+  claim fails == (not order.is_empty() and not @estimates.has_history())
+  claim if succeeds { order_of(result) == order }
+  claim if succeeds {
+    @are_steps_of(result, order, queue.requests, now, queue.head)
+  }
+
+  claim if succeeds {
+    cost_of(result) == @cost_in(order, queue.requests, now, queue.head)
+  }
+
   commands = List.filled_by(order.size, place => {
     request = queue.requests[order[place]]
     seek_sectors = request.seek_from(queue.head_after(order[..place]))
     Command { bytes: request.bytes, seek_sectors, deadline: request.deadline }
   })
 
+  prove commands == commands_in(order, queue.requests, queue.head)
   risks = @assess(commands, now)
   List.filled_by(order.size, place => Step {
     request: queue.requests[order[place]],
@@ -73,4 +135,8 @@ fn Predictor.steps_for(self, queue: Queue, order: [Size], now: u64) -> List<Step
   })
 }
 
-fn cost_of(steps: [Step]) -> u64 { steps.sum(step => u64(step.chance)) }
+fn cost_of(steps: [Step]) -> u64 {
+  proved require steps.size <= max_queue_size
+
+  steps.sum(step => u64(step.chance))
+}

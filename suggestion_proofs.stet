@@ -1,0 +1,103 @@
+// Says what a suggestion means, in terms of the ranking of each order.
+
+part of deadlines
+
+spec fn order_of(steps: [Step]) -> [Size] { steps.map(step => step.position) }
+
+spec fn own_order(queue: [Request]) -> [Size] {
+  range_list(0, queue.size).map(place => Size.of(place) else 0)
+}
+
+// The queue that `rank` would be given for an order.
+spec fn commands_in(order: [Size], queue: [Request], head: u64) -> [Command] {
+  range_list(0, order.size).map(place => command_at(place, order, queue, head))
+}
+
+// The defaults are only for orders and queues that are never suggested.
+spec fn command_at(place: Int, order: [Size], queue: [Request], head: u64) -> Command {
+  position = order.get(place) else return Command { bytes: 0, seek_sectors: 0, deadline: 0 }
+  request = queue.get(position) else return Command { bytes: 0, seek_sectors: 0, deadline: 0 }
+  seek_sectors = u64.of(seek_after(queue, head, order[..place], position)) else 0
+  Command { bytes: request.bytes, seek_sectors, deadline: request.deadline }
+}
+
+// `rank` claims that its answer is these risks, sorted.
+spec fn Predictor.risks_in(self, order: [Size], queue: [Request], now: u64, head: u64) -> [Risk] {
+  if order.size > max_queue_size { [] } else { @risks_of(commands_in(order, queue, head), now) }
+}
+
+spec fn Predictor.cost_in(self, order: [Size], queue: [Request], now: u64, head: u64) -> Int {
+  @risks_in(order, queue, now, head).sum(risk => Int(risk.chance))
+}
+
+spec fn Predictor.are_steps_of(
+  self,
+  steps: [Step],
+  order: [Size],
+  queue: [Request],
+  now: u64,
+  head: u64,
+) -> Bool {
+  risks = @risks_in(order, queue, now, head)
+  steps.size == order.size and risks.size == order.size and every place, step in steps {
+    queue.get(order[place]) == step.request
+      and step.seek_sectors == seek_after(queue, head, order[..place], order[place])
+      and step.chance == risks[place].chance
+      and step.is_guess == risks[place].is_guess
+  }
+}
+
+// Its seeks, chances, costs and marks are those of ranking the two orders.
+spec fn Predictor.is_account_of(
+  self,
+  suggestion: Suggestion,
+  queue: [Request],
+  now: u64,
+  head: u64,
+) -> Bool {
+  order = order_of(suggestion.steps)
+  @are_steps_of(suggestion.steps, order, queue, now, head)
+    and suggestion.cost == @cost_in(order, queue, now, head)
+    and suggestion.original_cost == @cost_in(own_order(queue), queue, now, head)
+    and suggestion.is_guess
+      == (@has_guess(order, queue, now, head) or @has_guess(own_order(queue), queue, now, head))
+}
+
+spec fn Predictor.has_guess(self, order: [Size], queue: [Request], now: u64, head: u64) -> Bool {
+  @risks_in(order, queue, now, head).any(risk => risk.is_guess)
+}
+
+// Every other allowed order costs more, or the same with a higher position where they first differ.
+spec fn Predictor.is_cheapest(self, order: [Size], queue: [Request], now: u64, head: u64) -> Bool {
+  cost = @cost_in(order, queue, now, head)
+  every other: Order {
+    if is_allowed(queue, other) and other != order {
+      cost < @cost_in(other, queue, now, head)
+        or (cost == @cost_in(other, queue, now, head) and comes_before(order, other))
+    }
+  }
+}
+
+spec fn Predictor.is_within_simple_orders(self, cost: Int, queue: Queue, now: u64) -> Bool {
+  (if orders.soonest_due_first(queue) returns order {
+    cost <= @cost_in(order, queue.requests, now, queue.head)
+  })
+    and (if orders.shortest_seek_first(queue) returns order {
+      cost <= @cost_in(order, queue.requests, now, queue.head)
+    })
+}
+
+// So keeping the queue's own order in a tie agrees with giving a tie to the lower positions.
+proof fn own_order_comes_first(queue: [Request], other: [Size]) {
+  require queue.size <= max_queue_size, is_allowed(queue, other), other != own_order(queue)
+
+  claim comes_before(own_order(queue), other)
+
+  if range_list(0, queue.size).find_where(place => other[place] != place) is some(first) {
+    prove every same in 0..first { other[same] == same }
+    prove other.count_of(other[first]) == 1
+    single_item_is_not_earlier(other, first)
+    prove if other[first] < first { other[..first][other[first]] == other[first] }
+    prove own_order(queue)[first] < other[first]
+  }
+}
