@@ -14,7 +14,7 @@ import ./estimates { Estimates }
 import ./forecast { Chance, Forecast, rounding_at }
 import ./histogram { Histogram }
 import ./history { Completion, LoadError }
-import ./lineup { Order, is_allowed, single_item_is_not_earlier }
+import ./lineup { Order, is_allowed }
 import ./orders { are_in_order, comes_before }
 import ./requests { Queue, Request, SuggestError, max_queue_size, seek_after }
 import ./typical_times { TypicalTimes }

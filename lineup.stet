@@ -61,8 +61,6 @@ pub fn Lineup.choices(self) -> List<Size> {
 
   var choices = List<Size>()
   for index, position in @waiting {
-    invariant is_rising(choices)
-    invariant every choice in choices { @waiting[..index].has(choice) and @blockers[choice] == 0 }
     invariant every ahead in @waiting[..index] {
       @overtaken[ahead] < @queue[ahead].patience and (@blockers[ahead] > 0 or choices.has(ahead))
     }
@@ -71,7 +69,6 @@ pub fn Lineup.choices(self) -> List<Size> {
     if @overtaken[position] >= @queue[position].patience {
       prove not @order.has(position) and count_behind(@order, position) >= @queue[position].patience
       prove every later in position + 1..@queue.size { not may_go_next(@queue, @order, later) }
-      prove every each in @waiting { each > position or @waiting[..=index].has(each) }
       break
     }
   }
@@ -84,7 +81,6 @@ pub fn Lineup.add(edit self, next: Size) {
   proved require may_go_next(@queue, @order, next)
   claim @queue == old @queue and @order == old @order + [next]
 
-  prove @waiting.has(next)
   proof rising_has_it_once(@waiting, next)
   @order.push(next)
   @waiting.retain(position => position != next)

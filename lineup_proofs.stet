@@ -57,14 +57,7 @@ pub proof fn whole_lineups_are_allowed(queue: [Request], order: [Size]) {
 
   claim is_allowed(queue, order)
 
-  prove every place in 0..order.size {
-    order[place] < queue.size and not order[..place].has(order[place])
-  }
-
-  prove order.all_distinct(each => each)
-
   pigeonhole_in_range(order, each => each, 0, queue.size)
-  prove every position in 0..queue.size { order.count_of(position) == 1 }
   prove every place in 0..order.size { is_respected(queue, order[..place], order[place]) } by {
     waiting_command_is_respected(queue, order, place, order[place])
   }
@@ -77,7 +70,6 @@ pub proof fn allowed_orders_can_be_built(queue: [Request], order: [Size]) {
 
   prove every place in 0..order.size { may_go_next(queue, order[..place], order[place]) } by {
     prove order.count_of(order[place]) == 1
-    single_item_is_not_earlier(order, place)
     prove every passed in 0..order[place] {
       order[..place].has(passed) or can_let_pass(queue, order[..place], passed, order[place])
     } by {
@@ -95,10 +87,6 @@ proof fn allowed_pass_is_let(queue: [Request], order: [Size], place: Size, passe
 
   if order.find(passed) is some(own_place) and own_place > place {
     prove is_respected(queue, order[..own_place], passed)
-    prove order[..own_place][place] == order[place]
-    prove count_behind(order[..place + 1], passed) == count_behind(order[..place], passed) + 1
-    prove order[..own_place] == order[..place + 1] + order[place + 1..own_place]
-    prove count_behind(order[..place + 1], passed) <= count_behind(order[..own_place], passed)
   }
 }
 
@@ -115,26 +103,13 @@ proof fn waiting_command_is_respected(
 
   if count > 0 {
     waiting_command_is_respected(queue, order, count - 1, position)
-    prove may_go_next(queue, order[..count - 1], order[count - 1])
-    prove order[..count] == order[..count - 1] + [order[count - 1]]
   }
-}
-
-pub proof fn single_item_is_not_earlier(items: [Size], place: Size) {
-  require place < items.size, items.count_of(items[place]) == 1
-
-  claim not items[..place].has(items[place])
-
-  prove items == items[..place] + [items[place]] + items[place + 1..]
 }
 
 proof fn rising_has_it_once(positions: [Size], wanted: Size) {
   require is_rising(positions), positions.has(wanted)
 
   claim positions.count(each => each != wanted) == positions.size - 1
-
-  prove positions.all_distinct(each => each)
-  prove positions.count(each => each == wanted) == 1
 }
 
 proof fn blocked_command_may_not_go(lineup: Lineup, position: Size) {

@@ -2,8 +2,7 @@
 
 import ./buckets { Bucket }
 import ./lineup {
-  Lineup, Order, allowed_orders_can_be_built, is_allowed, is_built_by_the_rules, may_go_next,
-  whole_lineups_are_allowed,
+  Lineup, Order, allowed_orders_can_be_built, is_allowed, may_go_next, whole_lineups_are_allowed,
 }
 import ./requests { Queue, Request, seek_after }
 import ./typical_times { TypicalTimes }
@@ -12,9 +11,7 @@ pub fn as_given(queue: Queue) -> Order {
   claim is_allowed(queue.requests, result)
   claim every place, position in result { position == place }
 
-  order: Order = List.filled_by(queue.requests.size, position => position)
-  proof whole_lineups_are_allowed(queue.requests, order)
-  order
+  List.filled_by(queue.requests.size, position => position)
 }
 
 // Returns every allowed order. Of any two, the one with the lower position at the first place where
@@ -59,29 +56,13 @@ fn all_that_finish(lineup: Lineup) -> List<Order> {
       }
     }
 
-    invariant are_in_order(orders)
-
-    more = all_that_finish(lineup.followed_by(next))
-    prove every order: Order {
-      finishes(order, lineup.queue, lineup.order + [next])
-        == (finishes(order, lineup.queue, lineup.order) and order[place] == next)
-    }
-
-    prove every a in orders {
-      every b in more { comes_before(a, b) }
-    } by {
-      prove a[place] < b[place]
-    }
-
-    orders.append(more)
+    orders.append(all_that_finish(lineup.followed_by(next)))
   }
 
   prove every order: Order {
     if finishes(order, lineup.queue, lineup.order) { choices.has(order[place]) }
   } by {
     allowed_orders_can_be_built(lineup.queue, order)
-    prove order[..place] == lineup.order
-    prove may_go_next(lineup.queue, order[..place], order[place])
   }
 
   orders
@@ -115,10 +96,6 @@ pub fn soonest_due_first(queue: Queue) -> Order {
   var lineup = Lineup(queue.requests)
   while lineup.choices().min_by(position => queue.requests[position].deadline) is some(next) {
     decreases queue.requests.size - lineup.order.size
-    invariant lineup.queue == queue.requests
-    invariant every place, gone in lineup.order {
-      is_soonest_due(queue, lineup.order[..place], gone)
-    }
 
     lineup.add(next)
   }
@@ -134,7 +111,6 @@ pub fn shortest_seek_first(queue: Queue) -> Order {
   var lineup = Lineup(queue.requests)
   loop {
     decreases queue.requests.size - lineup.order.size
-    invariant lineup.queue == queue.requests
     invariant every place, gone in lineup.order {
       has_shortest_seek(queue, lineup.order[..place], gone)
     }
@@ -174,7 +150,6 @@ pub fn balanced(queue: Queue, now: u64, edit times: TypicalTimes, thrift: u16) -
   var lineup = Lineup(queue.requests), clock = now
   loop {
     decreases queue.requests.size - lineup.order.size
-    invariant lineup.queue == queue.requests
 
     head = queue.head_after(lineup.order)
     next = lineup.choices().min_by(position => {

@@ -96,8 +96,6 @@ proof fn own_order_comes_first(queue: [Request], other: [Size]) {
   if range_list(0, queue.size).find_where(place => other[place] != place) is some(first) {
     prove every same in 0..first { other[same] == same }
     prove other.count_of(other[first]) == 1
-    single_item_is_not_earlier(other, first)
     prove if other[first] < first { other[..first][other[first]] == other[first] }
-    prove own_order(queue)[first] < other[first]
   }
 }
