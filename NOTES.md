@@ -54,20 +54,5 @@ None.
 - The library never writes the history file. Adding new completions to it is the scheduler's job.
 - A long load yields to the caller's other futures about once a millisecond, but each read of the
   file blocks the thread that polls it.
-
-## Suggested orders
-- A command covers its size in 512-byte sectors, rounded up, and leaves the head just past them. Its
-  seek is the distance, either way, from the head to its first sector.
-- A command's patience is the most commands from behind it that may go ahead of it.
-- An order costs the sum of its chances. The caller's own comes back unless another costs less.
-- Up to 5 commands get the cheapest allowed order. A tie goes to the lower original position at the
-  first place where the orders differ.
-- At any length, a suggestion costs no more than always taking the soonest due of the commands that
-  may go next, or the shortest seek. Their ties go to the earlier position.
-- On the simulated disk, suggestions for 32 commands miss at most 60% as many deadlines as always
-  taking the shortest seek.
-- A suggestion is a guess if any chance in it, or in the caller's order, is one.
-- The same inputs give the same suggestion, and asking changes nothing that has been learned.
-- A suggestion takes under 5 ms for 32 commands, and under 250 ms for 1,024.
-- The failures, in order, are over 1,024 commands, the first command that would leave the head past
-  the largest u64, and no history. An empty queue never fails, costs 0 and isn't a guess.
+- Orders for over 5 commands are steered by each bucket's mean time without its fastest and slowest
+  32nd, so one long stall doesn't make its commands look hopeless. Their costs still count the stall.

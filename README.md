@@ -1,7 +1,8 @@
 # deadlines
 
 A library for a block scheduler written in Rust. It learns a drive's service times from a history of
-completions, and ranks queued commands by their chance of missing a deadline.
+completions, ranks queued commands by their chance of missing a deadline, and suggests an order in
+which fewer will miss.
 
 ## Using it
 
@@ -49,6 +50,68 @@ fn main() -> Result<(), Box<dyn std::error::Error>> {
   borrows doesn't count. A command whose deadline is before `now`, or that has none, is never a
   guess, though its bucket still counts for those behind it. The mark never affects the order.
 - **`rank` fails with `NoHistory`** if it has commands to rank and has never seen a completion.
+
+## Suggesting an order
+
+```rust
+use stet_deadlines::{stet, Predictor, Request};
+
+fn main() -> Result<(), Box<dyn std::error::Error>> {
+    let predictor = stet::block_on(Predictor::load("hosts/rust/history.txt"))?;
+    let read = |first_sector, deadline| {
+        Request { first_sector, bytes: 4096, is_write: false, deadline, patience: 8 }
+    };
+    let queue = [read(800_000_000, 60_000_000), read(0, 5_000_000), read(8, 5_000_000)];
+
+    let (now, head) = (0, 0);
+    let suggestion = predictor.suggest(&queue, now, head)?;
+    println!("from {} to {}", suggestion.original_cost, suggestion.cost); // From 20000 to 0.
+    for step in suggestion.steps {
+        // Positions 1, 2 and 0. A step also has its `request`, and its `is_guess`.
+        println!("{}: seek {}, chance {}", step.position, step.seek_sectors, step.chance);
+    }
+    Ok(())
+}
+```
+
+- **A command covers** its size in 512-byte sectors, rounded up, so a size of 0 covers none. It
+  leaves the head at its first sector plus that count. Its seek is the distance, either way, from
+  the head to its first sector.
+- **Two commands that cover a common sector keep their order** if either is a write.
+- **Patience** is the most commands from behind one that may go ahead of it. It counts within one
+  call, so if you ask again, first take off those that have already passed it. Otherwise a hopeless
+  command can still wait for ever.
+- **An order's cost** is the sum of the chances that `rank` gives its commands, with that order's
+  seeks. So 10000 is one expected miss. How late a command is doesn't count.
+- **Each step has the very chance and guess mark** that ranking the suggested order gives. The whole
+  is a guess if any chance is, in that order or in yours.
+- **You get your own order back** unless the suggested one costs strictly less.
+- **Up to 5 commands** get the cheapest allowed order. A tie goes to the lower original position at
+  the first place where the orders differ.
+- **At any length,** it costs no more than always taking the soonest due of the commands that may go
+  next, or always taking the shortest seek. Their ties go to the earlier position.
+- **The same inputs give the same answer,** and asking changes nothing that has been learned.
+- **It fails** with `TooLong` for over 1,024 commands, or else `PastLastSector` with the position of
+  the first that would leave the head past the largest `u64`, or else `NoHistory`. An empty queue
+  never fails: it costs 0, and isn't a guess.
+
+**A longer queue needn't get the best order.** It gets the cheapest of yours, the two simple ones,
+and six that weigh a command's service time against its time to spare, and put off any that would be
+late anyway. Those look only one command ahead. So they don't hurry a write for an urgent read that
+has to follow it, and they gain less when patience is short.
+
+**A cost is only as good as its chances,** and the next section says when those are too sure. A seek
+that has never been seen borrows another's times, so an order can look cheap for using it. The
+suggestion is then marked as a guess.
+
+These were measured on a simulated hard disk, and the last column on a history that uses every bin:
+
+| Commands | Misses a queue | By the shortest seek | Time | Slowest time found |
+|-:|-:|-:|-:|-:|
+| 32 | 2.2 | 8 | 0.8 ms | 3 ms |
+| 1,024 | 3 | 230 | 70 ms | 120 ms |
+
+Five commands take longer than 32, at 1.5 to 4.3 ms, since all their orders are tried.
 
 ## How it predicts
 
@@ -129,6 +192,15 @@ and leave out ones that were:
   between the two widens quickly along a queue, and where a chance falls in it is only tested.
 - A command never gets a lower chance than one that's ahead of it and is due no sooner.
 
+Suggestions:
+- A suggested order has every command exactly once, never swaps a write with a command that shares a
+  sector with it, and never exceeds anyone's patience.
+- Its seeks follow the rule above. Its chances and marks are those that ranking it gives, and both
+  costs and the mark on the whole follow from the two orders' rankings.
+- It costs less than your order, or else it is your order. It costs no more than either simple one.
+- Up to 5 commands, no allowed order is cheaper, and a tie goes as above.
+- `suggest` always ends, and fails just as above.
+
 The proofs assume that memory doesn't run out.
 
 ## What's only tested
@@ -142,6 +214,10 @@ The proofs assume that memory doesn't run out.
 - That a bin's range has its completions' weighted mean and variance. For hundreds of evenly spread
   times in a mixed order, a lone command's chance is within 1000 of the weighted share that's late.
   From 16 to 65,536 commands deep, it's within 500 of that for a sum of independent times.
+- That longer queues do clearly better than the simple orders. On the simulated disk, suggestions
+  for 32, 128 and 1,024 reads really miss at most 60% as many deadlines as the shortest seek.
+- That a suggestion takes under 5 ms for 32 commands and under 250 ms for 1,024, in the quickest of
+  several calls, and that it doesn't panic on extreme numbers.
 - Reading the file, even one that's cut off or ends in zeros, and that loading it is the same as
   recording its lines.
 - The calls from Rust. There `record` doesn't use Rust's allocator or grow the predictor, but the
