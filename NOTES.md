@@ -40,8 +40,8 @@ None.
   They're marked as guesses, by the rule in README.md, and are otherwise left as they are.
 - Where a bucket has hundreds of times in a mixed order, evenly spread over 100 ns or more between
   2 µs and 60 s, a lone command's chance is within 1000 of the weighted share that would be late.
-- Times that only rise, or only fall, aren't "evenly spread". By weight they're bunched at the newest
-  end, so they're one of the other shapes, and a lone command's chance can be over 1000 off.
+- Times that only rise, or only fall, aren't "evenly spread". By weight they're bunched at the
+  newest end, so they're one of the other shapes, and a lone command's chance can be over 1000 off.
 - Along a queue, spreads add up as independent times do, with no bias.
 - A spread fades as the weights do: an old completion adds to the variance only what it still
   weighs. So once a time stops varying, it takes a few thousand completions to be exact again.
@@ -55,4 +55,4 @@ None.
 - A long load yields to the caller's other futures about once a millisecond, but each read of the
   file blocks the thread that polls it.
 - Orders for over 5 commands are steered by each bucket's mean time without its fastest and slowest
-  32nd, so one long stall doesn't make its commands look hopeless. Their costs still count the stall.
+  32nd, so one long stall doesn't make its commands look hopeless. Their costs still count it.
