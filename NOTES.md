@@ -1,7 +1,12 @@
 # Notes
 
 ## Open questions
-None.
+- **What should an urgent command do when rule 13 keeps it from the front?** It may share a sector
+  with an earlier command when either is a write, or an earlier command may have no patience left.
+  The ticket on urgency mentions neither. For now rule 13 wins, and "as early as they can" is taken
+  to mean that the commands it has to wait for move up with it, in the queue's order. They do so in
+  the plain order too. So with an unrelated read, a write, and an urgent read of what's written, the
+  order is 1, 2, 0. Leaving the write where it was would give 0, 1, 2, and no hurry at all.
 
 ## Rules that must always hold
 1. A chance is a whole number from 0 to 10000.
@@ -21,9 +26,12 @@ None.
 11. A time that never varies is predicted exactly, at any depth.
 12. A chance that depends on a bucket with fewer than 16 completions is always marked as a guess.
 13. A suggested order has every command exactly once, never swaps a write with a command that shares
-    a sector with it, and never exceeds anyone's patience.
-14. A suggested order never costs more than the caller's own, and its chances are those that ranking
-    it gives.
+    a sector with it, and never exceeds anyone's patience. Urgency makes no exception.
+14. A suggested order never costs more than the plain order, and its chances are those that ranking
+    it gives. The plain order is the caller's own, with the urgent commands moved up by rule 15.
+15. Urgent commands go as early as rule 13 lets them, in the queue's order.
+16. Urgency changes nothing for a queue that has no urgent command: it gets the very suggestion that
+    it got before there was a mark.
 
 ## Other rules
 - A command that finishes exactly at its deadline has met it.
