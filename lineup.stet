@@ -112,3 +112,35 @@ pub fn Lineup.followed_by(self, next: Size) -> Lineup {
   longer.add(next)
   longer
 }
+
+// Starts an order with the urgent commands, in the queue's order. Each is as early as it can be, so
+// the only others are those that it has to wait for, and they're in the queue's order too.
+pub fn Lineup.urgent_first(queue: [Request]) -> Lineup {
+  var lineup = Lineup(queue)
+  for position, request in queue {
+    if not request.is_urgent { continue }
+    for next in lineup.needed_for(position) { lineup.add(next) }
+  }
+
+  lineup
+}
+
+// Returns the fewest commands that can go next and end with `last`, in the queue's order.
+fn Lineup.needed_for(self, last: Size) -> List<Size> {
+  var needed: List<Size> = [last]
+
+  // Whether a command can be passed depends only on those behind it, so they're settled first.
+  for position in reverse @waiting {
+    if position >= last { continue }
+    request = @queue[position]
+    if @overtaken[position] + needed.size > request.patience
+        or needed.any(behind => request.clashes_with(@queue[behind])) {
+      needed.insert(0, position)
+    }
+  }
+
+  needed
+}
+
+// The whole order, if those that are waiting follow as they were.
+pub fn Lineup.with_the_rest(self) -> Order { @order + @waiting }

@@ -1,12 +1,14 @@
 import sim
-import ./order_model { Crowded, allowed_next }
+import ./order_model { Crowded, allowed_next, with_urgent }
 
 fn read_at(first_sector: u64, patience: u64 = 2000) -> Request {
-  Request { first_sector, bytes: 4096, is_write: false, deadline: 0, patience }
+  Request { first_sector, bytes: 4096, is_write: false, deadline: 0, patience, is_urgent: false }
 }
 
+fn write_at(first_sector: u64) -> Request { Request { ..read_at(first_sector), is_write: true } }
+
 test "a command waits for every clashing one ahead of it" {
-  queue = [read_at(0), read_at(4), Request { ..read_at(7), is_write: true }, read_at(14)]
+  queue = [read_at(0), read_at(4), write_at(7), read_at(14)]
   var lineup = Lineup(queue)
   for (choices, next) in [([0, 1][..], 1), ([0][..], 0), ([2][..], 2), ([3][..], 3)] {
     expect lineup.choices() == choices
@@ -34,4 +36,44 @@ test "the choices are just the commands that the rules allow next" (commands: Li
   }
 
   expect lineup.choices().is_empty()
+}
+
+fn start_for(queue: [Request], urgent: [Size]) -> List<Size> {
+  Lineup.urgent_first(with_urgent(queue, urgent)).order
+}
+
+test "urgent commands start an order, in the queue's order" {
+  queue = [read_at(0), write_at(8), read_at(16), read_at(24)]
+  expect start_for(queue, []).is_empty()
+  expect start_for(queue, [1, 3]) == [1, 3]
+  expect start_for(queue, [0, 1, 2, 3]) == [0, 1, 2, 3]
+}
+
+test "an urgent command takes along what it clashes with, and what that clashes with" {
+  queue = [read_at(100), read_at(0), write_at(4), read_at(8), read_at(8)]
+  expect start_for(queue, [4]) == [1, 2, 4]
+}
+
+test "an urgent command takes along those whose patience it would exceed" {
+  expect start_for([read_at(0), read_at(0, patience: 0), read_at(0)], [2]) == [1, 2]
+
+  // The first urgent command uses up the patience, so only the second has to wait.
+  expect start_for([read_at(0, patience: 1), read_at(0), read_at(0)], [1, 2]) == [1, 0, 2]
+
+  // The write that's taken along counts too.
+  expect start_for([read_at(100, patience: 2), write_at(0), read_at(0)], [2]) == [1, 2]
+  expect start_for([read_at(100, patience: 1), write_at(0), read_at(0)], [2]) == [0, 1, 2]
+}
+
+test "what only a later urgent command has to wait for doesn't delay an earlier one" {
+  expect start_for([write_at(0), read_at(100), read_at(200), read_at(0)], [2, 3]) == [2, 0, 3]
+}
+
+test "no allowed order has the urgent commands earlier" (commands: [Crowded; 6], marks: [Bool; 6]) {
+  requests = commands.map(command => command.request())
+  queue = with_urgent(requests, order_model.positions_of(requests).filter(at => marks[at]))
+  plain = order_model.plain_by_search(queue)
+  lineup = Lineup.urgent_first(queue)
+  expect lineup.order == order_model.start_of(queue, plain)
+  expect lineup.with_the_rest() == plain
 }

@@ -24,7 +24,13 @@ pub fn Crowded.request(self) -> Request {
     is_write: @is_write,
     deadline: @due_milliseconds.map(due => u64(due) * 1_000_000) else u64.max_value(),
     patience: @patience.map(count => u64(count)) else u64.max_value(),
+    is_urgent: false,
   }
+}
+
+// The commands, with those at these positions marked as urgent.
+pub fn with_urgent(queue: [Request], urgent: [Size]) -> List<Request> {
+  List.filled_by(queue.size, at => Request { ..queue[at], is_urgent: urgent.has(at) })
 }
 
 pub fn sectors_of(request: Request) -> List<u64> {
@@ -74,6 +80,25 @@ fn always_least(queue: [Request], measure: fn([Size], Size) -> u64) -> List<Size
   }
 
   gone
+}
+
+// The places that an order gives the urgent commands, taken in the queue's order.
+fn urgent_places(queue: [Request], order: [Size]) -> List<Size> {
+  positions_of(queue).filter(at => queue[at].is_urgent).filter_map(at => order.find(at))
+}
+
+// Searches every order for the one with the urgent commands earliest, in the queue's order. A tie
+// goes to the lower positions, which leaves the rest as they were.
+pub fn plain_by_search(queue: [Request]) -> List<Size> {
+  allowed = all_orders(queue).filter(order => is_allowed(queue, order))
+  placed = allowed.map(order => (urgent_places(queue, order), order))
+  placed.filter(((places, _)) => places.is_sorted()).sorted()[0].1
+}
+
+// The order, up to its last urgent command.
+pub fn start_of(queue: [Request], order: [Size]) -> List<Size> {
+  last = order.find_last_where(position => queue[position].is_urgent) else return []
+  order[..=last]
 }
 
 pub fn is_allowed(queue: [Request], order: [Size]) -> Bool {

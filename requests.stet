@@ -13,6 +13,8 @@ pub data Request {
   deadline: u64,
   // The most commands from behind it that may go ahead of it.
   patience: u64,
+  // It goes as early as it can, whatever its deadline and seek.
+  is_urgent: Bool,
 }
 
 // The sector after its last, which is where it leaves the head.

@@ -1,5 +1,5 @@
 fn read_at(first_sector: u64, bytes: u64) -> Request {
-  Request { first_sector, bytes, is_write: false, deadline: 0, patience: 0 }
+  Request { first_sector, bytes, is_write: false, deadline: 0, patience: 0, is_urgent: false }
 }
 
 fn write_at(first_sector: u64, bytes: u64) -> Request {

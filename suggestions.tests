@@ -19,7 +19,7 @@ fn two_speeds() -> Predictor {
 
 fn read_at(first_sector: u64, due_milliseconds: u64? = none) -> Request {
   deadline = due_milliseconds.map(due => due * millisecond) else u64.max_value()
-  Request { first_sector, bytes: 4096, is_write: false, deadline, patience: 2000 }
+  Request { first_sector, bytes: 4096, is_write: false, deadline, patience: 2000, is_urgent: false }
 }
 
 fn Suggestion.order(self) -> List<Size> { @steps.map(step => step.position) }
@@ -27,7 +27,7 @@ fn Suggestion.seeks(self) -> List<u64> { @steps.map(step => step.seek_sectors) }
 fn Suggestion.chances(self) -> List<Int> { @steps.map(step => Int(step.chance)) }
 fn Suggestion.costs(self) -> (Int, Int) { (Int(@original_cost), Int(@cost)) }
 
-test "urgent near commands go ahead of a far one that can wait" {
+test "near commands that are due soon go ahead of a far one that can wait" {
   suggestion = two_speeds().suggest([read_at(far, 30), read_at(0, 5), read_at(8, 5)], 0, 0)
   expect suggestion.order() == [1, 2, 0]
   expect suggestion.seeks() == [0, 0, 999_984]

@@ -31,7 +31,7 @@ fn print_ranking(predictor: &Predictor, queue: &[Command]) -> Result<(), Box<dyn
 
 fn read(first_sector: u64, due_ms: u64) -> Request {
     let deadline = due_ms * MILLISECOND;
-    Request { first_sector, bytes: 4096, is_write: false, deadline, patience: 8 }
+    Request { first_sector, bytes: 4096, is_write: false, deadline, patience: 8, is_urgent: false }
 }
 
 fn print_suggestion(predictor: &Predictor, queue: &[Request]) -> Result<(), Box<dyn Error>> {

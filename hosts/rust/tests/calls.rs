@@ -68,6 +68,7 @@ fn each_failure_to_suggest_is_told_apart() {
             is_write: false,
             deadline: 0,
             patience: 0,
+            is_urgent: false,
         };
         predictor.suggest(&sectors.iter().map(read).collect::<Vec<_>>(), 0, 0)
     };
@@ -173,6 +174,7 @@ fn threads_that_ask_at_once_get_the_same_suggestion_and_change_nothing() {
         is_write: index % 2 == 0,
         deadline: (12 - index) * 5_000_000,
         patience: 6,
+        is_urgent: false,
     });
     let queue: Vec<_> = queue.collect();
     let alone = predictor.suggest(&queue, 0, 0).unwrap();

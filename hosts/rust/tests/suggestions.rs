@@ -34,7 +34,14 @@ impl Disk {
                 (self.below(SECTORS), 4096 << (2 * self.below(2)))
             };
             let deadline = 10 * MILLISECOND + self.below((12 * length - 10) * MILLISECOND);
-            Request { first_sector, bytes, is_write: false, deadline, patience: 2000 }
+            Request {
+                first_sector,
+                bytes,
+                is_write: false,
+                deadline,
+                patience: 2000,
+                is_urgent: false,
+            }
         });
         (queue.collect(), self.below(SECTORS))
     }
@@ -207,6 +214,7 @@ fn an_awkward_queue_gets_its_suggestion_in_time() {
             is_write: true,
             deadline: disk.below(length * 5000 * MILLISECOND),
             patience: u64::MAX,
+            is_urgent: false,
         });
         expect_in_time("awkward", &predictor, &queue.collect::<Vec<_>>(), 0);
     }
