@@ -14,8 +14,8 @@ import ./estimates { Estimates }
 import ./forecast { Chance, Forecast, rounding_at }
 import ./histogram { Histogram }
 import ./history { Completion, LoadError }
-import ./lineup { Order, is_allowed }
-import ./orders { are_in_order, comes_before }
+import ./lineup { Lineup, Order, has_urgent_first, is_allowed, is_rising, start_of }
+import ./orders { are_in_order, comes_before, finishes }
 import ./requests { Queue, Request, SuggestError, max_queue_size, seek_after }
 import ./typical_times { TypicalTimes }
 
@@ -144,8 +144,9 @@ export fn Predictor.rank(self, queue: [Command], now: u64) -> List<Risk> fails N
 }
 
 // Suggests an order in which to serve a queue, starting at `now` with the head at sector `head`. It
-// keeps commands that clash in their order, and exceeds nobody's patience. It's the queue's own
-// order unless another costs less.
+// keeps commands that clash in their order, and exceeds nobody's patience. Within those rules,
+// urgent commands go as early as they can. The rest stay as they were, unless another order of them
+// costs less.
 export fn Predictor.suggest(self, queue: [Request], now: u64, head: u64) -> Suggestion
     fails SuggestError {
   claim terminates
@@ -164,8 +165,13 @@ export fn Predictor.suggest(self, queue: [Request], now: u64, head: u64) -> Sugg
   claim if succeeds { is_allowed(queue, order_of(result.steps)) }
   claim if succeeds { @is_account_of(result, queue, now, head) }
 
-  // It never costs more than the queue's own order, and is that order unless it costs less.
+  claim if succeeds { has_urgent_first(queue, order_of(result.steps)) }
   claim if succeeds {
+    @is_plain_or_cheaper(order_of(result.steps), queue, now, head)
+  }
+
+  // With nothing urgent, the plain order is the queue's own.
+  claim if succeeds and not queue.any(request => request.is_urgent) {
     result.cost < result.original_cost
       or (result.cost == result.original_cost and order_of(result.steps) == own_order(queue))
   }

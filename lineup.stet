@@ -1,6 +1,6 @@
 // Builds an order one command at a time, from just those that are allowed to go next.
 
-part lineup_proofs
+part lineup_proofs, urgency_proofs
 
 import ./requests { Request }
 

@@ -65,17 +65,17 @@ pub fn seeks_of(queue: [Request], order: [Size], start: u64) -> List<u64> {
   seeks
 }
 
-pub fn soonest_due_first(queue: [Request]) -> List<Size> {
-  always_least(queue, (_, next) => queue[next].deadline)
+pub fn soonest_due_first(queue: [Request], start: [Size]) -> List<Size> {
+  always_least(queue, start, (_, next) => queue[next].deadline)
 }
 
-pub fn shortest_seek_first(queue: [Request], head: u64) -> List<Size> {
-  always_least(queue, (gone, next) => seeks_of(queue, gone + [next], head)[gone.size])
+pub fn shortest_seek_first(queue: [Request], start: [Size], head: u64) -> List<Size> {
+  always_least(queue, start, (gone, next) => seeks_of(queue, gone + [next], head)[gone.size])
 }
 
-fn always_least(queue: [Request], measure: fn([Size], Size) -> u64) -> List<Size> {
-  var gone = List<Size>()
-  for _ in queue {
+fn always_least(queue: [Request], start: [Size], measure: fn([Size], Size) -> u64) -> List<Size> {
+  var gone = copy start
+  while gone.size < queue.size {
     gone.push(allowed_next(queue, gone).map(next => (measure(gone, next), next)).sorted()[0].1)
   }
 

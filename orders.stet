@@ -1,4 +1,4 @@
-// The orders that a suggestion is chosen from.
+// The orders that a suggestion is chosen from. Each but the queue's own goes on from a given start.
 
 import ./buckets { Bucket }
 import ./lineup {
@@ -14,20 +14,9 @@ pub fn as_given(queue: Queue) -> Order {
   List.filled_by(queue.requests.size, position => position)
 }
 
-// Returns every allowed order. Of any two, the one with the lower position at the first place where
-// they differ comes first.
-pub fn all_allowed(queue: Queue) -> List<Order> {
-  claim every order in result { is_allowed(queue.requests, order) }
-  claim every order: Order {
-    if is_allowed(queue.requests, order) { result.has(order) }
-  }
-
-  claim are_in_order(result)
-
-  all_that_finish(Lineup(queue.requests))
-}
-
-fn all_that_finish(lineup: Lineup) -> List<Order> {
+// Returns every allowed order that begins as the lineup does. Of any two, the one with the lower
+// position at the first place where they differ comes first.
+pub fn all_that_finish(lineup: Lineup) -> List<Order> {
   decreases lineup.queue.size - lineup.order.size
   claim terminates
   claim every order in result { finishes(order, lineup.queue, lineup.order) }
@@ -69,7 +58,7 @@ fn all_that_finish(lineup: Lineup) -> List<Order> {
 }
 
 // It's an allowed order that begins with `start`.
-spec fn finishes(order: [Size], queue: [Request], start: [Size]) -> Bool {
+pub spec fn finishes(order: [Size], queue: [Request], start: [Size]) -> Bool {
   is_allowed(queue, order)
     and start.size <= order.size
     and every place, position in start { order[place] == position }
@@ -89,11 +78,14 @@ pub spec fn comes_before(a: [Size], b: [Size]) -> Bool {
 }
 
 // Here and below, `min_by` gives a tie to the earlier position.
-pub fn soonest_due_first(queue: Queue) -> Order {
-  claim is_allowed(queue.requests, result)
-  claim every place, next in result { is_soonest_due(queue, result[..place], next) }
+pub fn soonest_due_first(queue: Queue, start: Lineup) -> Order {
+  proved require start.queue == queue.requests
+  claim finishes(result, queue.requests, start.order)
+  claim every place in start.order.size..result.size {
+    is_soonest_due(queue, result[..place], result[place])
+  }
 
-  var lineup = Lineup(queue.requests)
+  var lineup = copy start
   while lineup.choices().min_by(position => queue.requests[position].deadline) is some(next) {
     decreases queue.requests.size - lineup.order.size
 
@@ -104,15 +96,18 @@ pub fn soonest_due_first(queue: Queue) -> Order {
   lineup.order
 }
 
-pub fn shortest_seek_first(queue: Queue) -> Order {
-  claim is_allowed(queue.requests, result)
-  claim every place, next in result { has_shortest_seek(queue, result[..place], next) }
+pub fn shortest_seek_first(queue: Queue, start: Lineup) -> Order {
+  proved require start.queue == queue.requests
+  claim finishes(result, queue.requests, start.order)
+  claim every place in start.order.size..result.size {
+    has_shortest_seek(queue, result[..place], result[place])
+  }
 
-  var lineup = Lineup(queue.requests)
+  var lineup = copy start
   loop {
     decreases queue.requests.size - lineup.order.size
-    invariant every place, gone in lineup.order {
-      has_shortest_seek(queue, lineup.order[..place], gone)
+    invariant every place in start.order.size..lineup.order.size {
+      has_shortest_seek(queue, lineup.order[..place], lineup.order[place])
     }
 
     head = queue.head_after(lineup.order)
@@ -144,10 +139,22 @@ spec fn has_shortest_seek(queue: Queue, gone: [Size], next: Size) -> Bool {
 // Always takes the command that best combines being quick from where the head is with having little
 // time to spare. A nanosecond of service counts as much as `thrift` nanoseconds to spare, so a low
 // thrift follows the deadlines, and a high one follows the head.
-pub fn balanced(queue: Queue, now: u64, edit times: TypicalTimes, thrift: u16) -> Order {
-  claim is_allowed(queue.requests, result)
+pub fn balanced(
+  queue: Queue,
+  start: Lineup,
+  now: u64,
+  edit times: TypicalTimes,
+  thrift: u16,
+) -> Order {
+  proved require start.queue == queue.requests
+  claim finishes(result, queue.requests, start.order)
 
-  var lineup = Lineup(queue.requests), clock = now
+  var lineup = copy start, clock = now
+  for place, gone in start.order {
+    head = queue.head_after(start.order[..place])
+    clock = clock.saturating_add(typical_nanos(queue.requests[gone], head, edit times))
+  }
+
   loop {
     decreases queue.requests.size - lineup.order.size
 

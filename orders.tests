@@ -1,8 +1,11 @@
-import ./order_model { Crowded }
+import ./order_model { Crowded, with_urgent }
 
-test "the two simple orders are the model's" (commands: List<Crowded>, head: u8) {
-  requests = commands.map(command => command.request())
+test "the two simple orders are the model's" (commands: List<Crowded>, urgent: Size, head: u8) {
+  marked: List<Size> = if each(false, true) { [urgent % max(commands.size, 1)] } else { [] }
+  requests = with_urgent(commands.map(command => command.request()), marked)
   queue = Queue(requests, head)
-  expect soonest_due_first(queue) == order_model.soonest_due_first(requests)
-  expect shortest_seek_first(queue) == order_model.shortest_seek_first(requests, head)
+  start = Lineup.urgent_first(requests)
+  expect soonest_due_first(queue, start) == order_model.soonest_due_first(requests, start.order)
+  expect shortest_seek_first(queue, start)
+    == order_model.shortest_seek_first(requests, start.order, head)
 }

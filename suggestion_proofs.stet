@@ -67,11 +67,25 @@ spec fn Predictor.has_guess(self, order: [Size], queue: [Request], now: u64, hea
   @risks_in(order, queue, now, head).any(risk => risk.is_guess)
 }
 
-// Every other allowed order costs more, or the same with a higher position where they first differ.
+// The plain order begins as this one does, and has the rest as they were in the queue.
+spec fn Predictor.is_plain_or_cheaper(
+  self,
+  order: [Size],
+  queue: [Request],
+  now: u64,
+  head: u64,
+) -> Bool {
+  start = start_of(queue, order)
+  plain = start + own_order(queue).filter(position => not start.has(position))
+  order == plain or @cost_in(order, queue, now, head) < @cost_in(plain, queue, now, head)
+}
+
+// Every other allowed order that begins the same way costs more, or the same with a higher position
+// where they first differ.
 spec fn Predictor.is_cheapest(self, order: [Size], queue: [Request], now: u64, head: u64) -> Bool {
   cost = @cost_in(order, queue, now, head)
   every other: Order {
-    if is_allowed(queue, other) and other != order {
+    if finishes(other, queue, start_of(queue, order)) and other != order {
       cost < @cost_in(other, queue, now, head)
         or (cost == @cost_in(other, queue, now, head) and comes_before(order, other))
     }
@@ -79,23 +93,27 @@ spec fn Predictor.is_cheapest(self, order: [Size], queue: [Request], now: u64, h
 }
 
 spec fn Predictor.is_within_simple_orders(self, cost: Int, queue: Queue, now: u64) -> Bool {
-  (if orders.soonest_due_first(queue) returns order {
-    cost <= @cost_in(order, queue.requests, now, queue.head)
-  })
-    and (if orders.shortest_seek_first(queue) returns order {
+  if Lineup.urgent_first(queue.requests) returns start {
+    (if orders.soonest_due_first(queue, start) returns order {
       cost <= @cost_in(order, queue.requests, now, queue.head)
     })
+      and (if orders.shortest_seek_first(queue, start) returns order {
+        cost <= @cost_in(order, queue.requests, now, queue.head)
+      })
+  }
 }
 
-// So keeping the queue's own order in a tie agrees with giving a tie to the lower positions.
-proof fn own_order_comes_first(queue: [Request], other: [Size]) {
-  require queue.size <= max_queue_size, is_allowed(queue, other), other != own_order(queue)
+// So keeping the plain order in a tie agrees with giving a tie to the lower positions.
+proof fn plain_order_comes_first(queue: [Request], start: [Size], plain: [Size], other: [Size]) {
+  require finishes(plain, queue, start), is_rising(plain[start.size..])
+  require finishes(other, queue, start), other != plain
 
-  claim comes_before(own_order(queue), other)
+  claim comes_before(plain, other)
 
-  if range_list(0, queue.size).find_where(place => other[place] != place) is some(first) {
-    prove every same in 0..first { other[same] == same }
+  if range_list(0, queue.size).find_where(place => other[place] != plain[place]) is some(first) {
+    prove every same in 0..first { other[same] == plain[same] }
     prove other.count_of(other[first]) == 1
-    prove if other[first] < first { other[..first][other[first]] == other[first] }
+    prove plain.count_of(other[first]) == 1
+    prove not other[..first].has(other[first])
   }
 }

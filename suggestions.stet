@@ -31,9 +31,9 @@ fn Predictor.suggestion_for(self, queue: Queue, now: u64) -> Suggestion fails No
   claim fails == (not requests.is_empty() and not @estimates.has_history())
   claim if succeeds { is_allowed(requests, order_of(result.steps)) }
   claim if succeeds { @is_account_of(result, requests, now, head) }
+  claim if succeeds { has_urgent_first(requests, order_of(result.steps)) }
   claim if succeeds {
-    result.cost < result.original_cost
-      or (result.cost == result.original_cost and order_of(result.steps) == own_order(requests))
+    @is_plain_or_cheaper(order_of(result.steps), requests, now, head)
   }
 
   claim if succeeds and requests.size <= 5 {
@@ -43,19 +43,29 @@ fn Predictor.suggestion_for(self, queue: Queue, now: u64) -> Suggestion fails No
   claim if succeeds { @is_within_simple_orders(result.cost, queue, now) }
 
   original = @steps_for(queue, orders.as_given(queue), now)
-  var best = copy original
-  candidates = @candidates(queue, now)
+  start = Lineup.urgent_first(queue.requests)
+  plain_order = start.with_the_rest()
+
+  // If nothing has moved, there's no need to cost the same order again.
+  var best = if plain_order.is_sorted() {
+    copy original
+  } else {
+    @steps_for(queue, plain_order, now)
+  }
+
+  spec plain = best
+  candidates = @candidates(queue, start, now)
   for index, order in candidates {
-    invariant is_allowed(requests, order_of(best))
+    invariant finishes(order_of(best), requests, start.order)
     invariant @are_steps_of(best, order_of(best), requests, now, head)
     invariant cost_of(best) == @cost_in(order_of(best), requests, now, head)
-    invariant cost_of(best) < cost_of(original) or best == original
+    invariant cost_of(best) < cost_of(plain) or best == plain
     invariant every tried in candidates[..index] {
       cost_of(best) <= @cost_in(tried, requests, now, head)
     }
 
     invariant if requests.size <= 5 {
-      best == original or any found in 0..index {
+      best == plain or any found in 0..index {
         candidates[found] == order_of(best) and every tried in candidates[..found] {
           cost_of(best) < @cost_in(tried, requests, now, head)
         }
@@ -67,11 +77,11 @@ fn Predictor.suggestion_for(self, queue: Queue, now: u64) -> Suggestion fails No
   }
 
   prove every other: Order {
-    if is_allowed(requests, other) and other != own_order(requests) {
-      comes_before(own_order(requests), other)
+    if finishes(other, requests, start.order) and other != plain_order {
+      comes_before(plain_order, other)
     }
   } by {
-    own_order_comes_first(requests, other)
+    plain_order_comes_first(requests, start.order, plain_order, other)
   }
 
   Suggestion {
@@ -88,22 +98,23 @@ const max_size_to_try_all = 5
 // Which balance is best depends on how overloaded the queue is, so several are tried.
 const thrifts: [u16; 6] = [2, 4, 8, 16, 64, 256]
 
-fn Predictor.candidates(self, queue: Queue, now: u64) -> List<Order> {
+fn Predictor.candidates(self, queue: Queue, start: Lineup, now: u64) -> List<Order> {
   proved require queue.requests.is_empty() or @estimates.has_history()
-  claim every order in result { is_allowed(queue.requests, order) }
-  claim if orders.soonest_due_first(queue) returns simple { result.has(simple) }
-  claim if orders.shortest_seek_first(queue) returns simple { result.has(simple) }
+  proved require start.queue == queue.requests
+  claim every order in result { finishes(order, queue.requests, start.order) }
+  claim if orders.soonest_due_first(queue, start) returns simple { result.has(simple) }
+  claim if orders.shortest_seek_first(queue, start) returns simple { result.has(simple) }
   claim if queue.requests.size <= 5 {
     are_in_order(result) and every order: Order {
-      if is_allowed(queue.requests, order) { result.has(order) }
+      if finishes(order, queue.requests, start.order) { result.has(order) }
     }
   }
 
-  if queue.requests.size <= max_size_to_try_all { return orders.all_allowed(queue) }
+  if queue.requests.size <= max_size_to_try_all { return orders.all_that_finish(start) }
 
   var times = TypicalTimes(@estimates)
-  balanced = thrifts.map(thrift => orders.balanced(queue, now, edit times, thrift))
-  [orders.soonest_due_first(queue), orders.shortest_seek_first(queue)] + balanced
+  balanced = thrifts.map(thrift => orders.balanced(queue, start, now, edit times, thrift))
+  [orders.soonest_due_first(queue, start), orders.shortest_seek_first(queue, start)] + balanced
 }
 
 fn Predictor.steps_for(self, queue: Queue, order: [Size], now: u64) -> List<Step> fails NoHistory {

@@ -1,6 +1,7 @@
 import ./deadlines { Command, Predictor, Risk, Suggestion }
 import ./history { Completion }
-import ./order_model { Crowded, positions_of, seeks_of }
+import ./lineup { Lineup }
+import ./order_model { Crowded, positions_of, seeks_of, with_urgent }
 import ./requests { Request }
 
 const millisecond: u64 = 1_000_000
@@ -161,11 +162,16 @@ fn Predictor.expect_a_sound_suggestion(self, queue: [Request], now: u64, head: u
     == risks.map(risk => (risk.chance, risk.is_guess))
   expect suggestion.cost == total(risks) and suggestion.original_cost == total(original)
   expect suggestion.is_guess == (risks + original).any(risk => risk.is_guess)
-  expect suggestion.cost < suggestion.original_cost or order == positions_of(queue)
+
+  // lineup.tests compares this start with a search of every order.
+  start = Lineup.urgent_first(queue).order
+  plain = start + positions_of(queue).filter(position => not start.has(position))
+  expect order_model.start_of(queue, order) == start
+  expect suggestion.cost < total(@ranked_as(queue, plain, now, head)) or order == plain
 
   for simple in [
-    order_model.soonest_due_first(queue),
-    order_model.shortest_seek_first(queue, head),
+    order_model.soonest_due_first(queue, start),
+    order_model.shortest_seek_first(queue, start, head),
   ] {
     expect suggestion.cost <= total(@ranked_as(queue, simple, now, head))
   }
@@ -180,6 +186,12 @@ test "a suggestion is allowed, has a ranking's chances, and is no worse than the
   uneven_drive().expect_a_sound_suggestion(queue, u64(now) * 100, head)
 }
 
+test "so is one with urgent commands" (commands: List<Crowded>, urgent: List<u8>, head: u8) {
+  queue = commands.map(command => command.request())
+  marked: List<Size> = urgent.first_items(3).map(at => Int(at) % max(queue.size, 1))
+  uneven_drive().expect_a_sound_suggestion(with_urgent(queue, marked), 0, head)
+}
+
 test "up to five commands get the cheapest allowed order, and a tie goes to the lower positions" (
   commands: [Crowded; 5],
   head: u8,
@@ -188,6 +200,26 @@ test "up to five commands get the cheapest allowed order, and a tie goes to the 
   for size in 1..=5 {
     queue = commands[..size].map(command => command.request())
     allowed = order_model.all_orders(queue).filter(order => order_model.is_allowed(queue, order))
+    costed = allowed.map(order => (total(predictor.ranked_as(queue, order, 0, head)), order))
+    suggestion = predictor.suggest(queue, 0, head)
+    expect (suggestion.cost, suggestion.order()) == costed.sorted()[0]
+  }
+}
+
+test "with urgent commands, it's the cheapest that begins as the plain order does" (
+  commands: [Crowded; 5],
+  urgent: [u8; 2],
+  head: u8,
+) {
+  predictor = uneven_drive()
+  for size in 1..=5 {
+    marked: List<Size> = urgent.map(at => Int(at) % 5)
+    queue = with_urgent(commands[..size].map(command => command.request()), marked)
+    start = order_model.start_of(queue, order_model.plain_by_search(queue))
+    allowed = order_model.all_orders(queue).filter(order => {
+      order_model.is_allowed(queue, order) and order[..start.size] == start
+    })
+
     costed = allowed.map(order => (total(predictor.ranked_as(queue, order, 0, head)), order))
     suggestion = predictor.suggest(queue, 0, head)
     expect (suggestion.cost, suggestion.order()) == costed.sorted()[0]
@@ -230,7 +262,96 @@ test "any numbers get a sound suggestion, unless the head would pass the last se
   }
 
   queue = positions_of(requests).filter(at => ends[at] <= u64.max_value()).map(at => requests[at])
+  unhurried = predictor.suggest(with_urgent(queue, []), now, head)
+  expect unhurried.order().sorted() == positions_of(queue)
+  expect unhurried.cost <= unhurried.original_cost
+
   suggestion = predictor.suggest(queue, now, head)
   expect suggestion.order().sorted() == positions_of(queue)
-  expect suggestion.cost <= suggestion.original_cost
+  expect suggestion.order().filter(position => queue[position].is_urgent).is_sorted()
+  expect suggestion.original_cost == unhurried.original_cost
+}
+
+fn urgent(request: Request) -> Request { Request { ..request, is_urgent: true } }
+
+test "an urgent command stays first, though others miss for it" {
+  suggestion = two_speeds().suggest([urgent(read_at(far, 30)), read_at(0, 5), read_at(8, 5)], 0, 0)
+  expect suggestion.order() == [0, 1, 2] and suggestion.costs() == (20_000, 20_000)
+}
+
+test "an urgent command moves up, and the original cost shows what the hurry costs" {
+  suggestion = two_speeds().suggest([read_at(0, 5), read_at(8, 5), urgent(read_at(far))], 0, 0)
+  expect suggestion.order() == [2, 0, 1]
+  expect suggestion.seeks() == [1_000_000, 1_000_008, 0]
+  expect suggestion.chances() == [0, 10_000, 10_000]
+  expect suggestion.costs() == (0, 20_000)
+  expect not suggestion.is_guess and suggestion.steps.all(step => not step.is_guess)
+}
+
+test "behind an urgent command, the rest stay as they were unless that costs more" {
+  var queue = [read_at(0, 30), read_at(far + 8, 11), urgent(read_at(far))]
+  cheaper = two_speeds().suggest(queue, 0, 0)
+  expect cheaper.order() == [2, 1, 0] and cheaper.costs() == (0, 0)
+  expect cheaper.seeks() == [1_000_000, 0, 1_000_016]
+
+  queue[1].deadline = 30 * millisecond
+  tied = two_speeds().suggest(queue, 0, 0)
+  expect tied.order() == [2, 0, 1] and tied.costs() == (0, 0)
+}
+
+test "urgent commands keep the queue's order, whatever their deadlines" {
+  queue = [read_at(8), read_at(far, 30), read_at(0, 1)]
+  two = two_speeds().suggest(with_urgent(queue, [1, 2]), 0, 0)
+  expect two.order() == [1, 2, 0]
+  expect two.chances() == [0, 10_000, 0]
+  expect two.costs() == (10_000, 10_000)
+  expect two.is_guess and two.steps.all(step => not step.is_guess)
+
+  expect two_speeds().suggest(with_urgent(queue, [0, 1, 2]), 0, 0).order() == [0, 1, 2]
+
+  one = two_speeds().suggest(with_urgent(queue, [2]), 0, 0)
+  expect one.order() == [2, 0, 1] and one.costs() == (10_000, 0)
+}
+
+test "an urgent write goes first even if it's already late" {
+  queue = [read_at(0, 6), urgent(Request { ..read_at(far, 4), is_write: true })]
+  suggestion = two_speeds().suggest(queue, now: 5 * millisecond, head: 0)
+  expect suggestion.order() == [1, 0]
+  expect suggestion.chances() == [10_000, 10_000]
+  expect suggestion.costs() == (10_000, 20_000)
+}
+
+test "the longest queue's last command goes first if it's urgent" {
+  near = List.filled_by(1022, index => read_at(8 * u64(index + 1), u64(index) + 2))
+  queue = [read_at(far)] + near + [urgent(read_at(0))]
+  suggestion = two_speeds().suggest(queue, 0, 0)
+  expect suggestion.order() == [1023] + positions_of(queue)[1..1023] + [0]
+  expect suggestion.seeks()[1023] == 991_816
+  expect suggestion.costs() == (10_220_000, 0)
+}
+
+test "an urgent read never passes the write of what it reads, which moves up with it" {
+  queue = [read_at(0, 1), Request { ..read_at(far), is_write: true }, urgent(read_at(far))]
+  suggestion = two_speeds().suggest(queue, 0, 0)
+  expect suggestion.order() == [1, 2, 0] and suggestion.costs() == (0, 10_000)
+}
+
+test "an urgent command never passes one that has no patience left" {
+  queue = [read_at(0, 1), Request { ..read_at(8), patience: 0 }, urgent(read_at(far))]
+  expect two_speeds().suggest(queue, 0, 0).order() == [1, 2, 0]
+}
+
+test "the mark on the whole doesn't look at a plain order that isn't suggested" {
+  // Only the plain order has a short seek, from position 2 to position 0.
+  queue = [read_at(far + 16, 30), read_at(2 * far, 20), urgent(read_at(far))]
+  suggestion = two_speeds().suggest(queue, 0, 0)
+  expect suggestion.order() == [2, 1, 0] and not suggestion.is_guess
+}
+
+test "a longer queue's search allows for the time that the urgent commands take" {
+  // Position 1 would be on time if it went first, but is hopeless behind the urgent one.
+  near = List.filled_by(4, index => read_at(far + 8 * u64(index + 1), 21 + u64(index)))
+  queue = [read_at(far + 40, 900), read_at(3 * far, 15), read_at(5 * far, 30)] + near
+  suggestion = two_speeds().suggest(queue + [urgent(read_at(far))], 0, 0)
+  expect suggestion.order()[0] == 7 and suggestion.cost == 10_000
 }
