@@ -137,6 +137,30 @@ fn so_do_those_for_longer_queues_and_after_a_stall() {
     assert!(suggested * 100 <= nearest * 60);
 }
 
+#[test]
+fn so_do_those_that_begin_with_an_urgent_read() {
+    for random_state in 1..=5 {
+        let mut disk = Disk { random_state };
+        let predictor = disk.teach_a_predictor();
+        let (mut suggested, mut nearest) = (0, 0);
+        for _ in 0..100 {
+            let (mut queue, head) = disk.draw_a_queue(32);
+            queue[31].is_urgent = true;
+            let steps = predictor.suggest(&queue, 0, head).unwrap().steps;
+            assert_eq!(steps[0].position, 31);
+            let order: Vec<_> = steps.into_iter().map(|step| step.request).collect();
+            suggested += disk.count_misses(&order, head);
+
+            let mut simple = queue.split_off(31);
+            simple.extend(by_shortest_seek(queue, end_of(&simple[0])));
+            nearest += disk.count_misses(&simple, head);
+        }
+        println!("100 queues with an urgent read: {suggested} misses, against {nearest}");
+        assert!((750..=950).contains(&nearest));
+        assert!(suggested * 100 <= nearest * 60);
+    }
+}
+
 /// The fingerprint was taken before commands could be marked as urgent.
 #[test]
 fn queues_with_no_urgent_command_get_the_suggestions_that_they_always_did() {
@@ -182,6 +206,14 @@ fn expect_in_time(name: &str, predictor: &Predictor, queue: &[Request], head: u6
     assert!(quickest < Duration::from_millis(limit_ms));
 }
 
+fn with_urgent(queue: &[Request], is_urgent: impl Fn(usize) -> bool) -> Vec<Request> {
+    let mut marked = queue.to_vec();
+    for (position, request) in marked.iter_mut().enumerate() {
+        request.is_urgent = is_urgent(position);
+    }
+    marked
+}
+
 #[test]
 fn an_ordinary_queue_gets_its_suggestion_in_time() {
     let mut disk = Disk { random_state: 7 };
@@ -189,6 +221,29 @@ fn an_ordinary_queue_gets_its_suggestion_in_time() {
     for length in [5, 32, 1024] {
         let (queue, head) = disk.draw_a_queue(length);
         expect_in_time("ordinary", &predictor, &queue, head);
+    }
+}
+
+/// Each urgent command has to wait for many others: for a chain of writes that each overlap the
+/// next, or for those with no patience.
+#[test]
+fn a_queue_whose_urgent_commands_are_held_back_gets_its_suggestion_in_time() {
+    let mut disk = Disk { random_state: 10 };
+    let predictor = disk.teach_a_predictor();
+    for length in [32, 1024] {
+        let (mut queue, head) = disk.draw_a_queue(length);
+        for (position, request) in queue.iter_mut().enumerate() {
+            request.is_write = true;
+            match position % 3 {
+                0 => (request.first_sector, request.bytes) = (2 * position as u64, 4096),
+                1 => request.patience = 0,
+                _ => {}
+            }
+        }
+        for gap in [1, 2, 30, queue.len()] {
+            let marked = with_urgent(&queue, |position| position % gap == gap - 1);
+            expect_in_time("held back", &predictor, &marked, head);
+        }
     }
 }
 
@@ -216,6 +271,11 @@ fn an_awkward_queue_gets_its_suggestion_in_time() {
             patience: u64::MAX,
             is_urgent: false,
         });
-        expect_in_time("awkward", &predictor, &queue.collect::<Vec<_>>(), 0);
+        let queue: Vec<_> = queue.collect();
+        expect_in_time("awkward", &predictor, &queue, 0);
+
+        // This leaves the most to search, and has a plain order to cost as well.
+        let marked = with_urgent(&queue, |position| position == 1);
+        expect_in_time("awkward and urgent", &predictor, &marked, 0);
     }
 }
