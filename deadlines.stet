@@ -14,7 +14,9 @@ import ./estimates { Estimates }
 import ./forecast { Chance, Forecast, rounding_at }
 import ./histogram { Histogram }
 import ./history { Completion, LoadError }
-import ./lineup { Lineup, Order, has_urgent_first, is_allowed, is_rising, start_of }
+import ./lineup {
+  Lineup, Order, has_urgent_first, is_allowed, is_rising, start_of, urgent_start_is_earliest,
+}
 import ./orders { are_in_order, comes_before, finishes }
 import ./requests { Queue, Request, SuggestError, max_queue_size, seek_after }
 import ./typical_times { TypicalTimes }
@@ -176,10 +178,14 @@ export fn Predictor.suggest(self, queue: [Request], now: u64, head: u64) -> Sugg
       or (result.cost == result.original_cost and order_of(result.steps) == own_order(queue))
   }
 
-  claim if succeeds and queue.size <= 5 { @is_cheapest(order_of(result.steps), queue, now, head) }
+  claim if succeeds and queue.size <= 5 {
+    order = order_of(result.steps)
+    @is_cheapest(order, start_of(queue, order), queue, now, head)
+  }
 
-  claim if succeeds {
-    @is_within_simple_orders(result.cost, Queue(queue, head), now)
+  claim if succeeds and Lineup.urgent_first(queue) returns start {
+    start.order == start_of(queue, order_of(result.steps))
+      and @is_within_simple_orders(result.cost, Queue(queue, head), start, now)
   }
 
   @suggestion_for(Queue(queue, head), now) catch NoHistory(_) { fail SuggestError.no_history }

@@ -116,10 +116,23 @@ pub fn Lineup.followed_by(self, next: Size) -> Lineup {
 // Starts an order with the urgent commands, in the queue's order. Each is as early as it can be, so
 // the only others are those that it has to wait for, and they're in the queue's order too.
 pub fn Lineup.urgent_first(queue: [Request]) -> Lineup {
+  claim result.queue == queue and is_urgent_start(queue, result.order, queue.size)
+
   var lineup = Lineup(queue)
   for position, request in queue {
+    invariant lineup.queue == queue and is_urgent_start(queue, lineup.order, position)
+
     if not request.is_urgent { continue }
-    for next in lineup.needed_for(position) { lineup.add(next) }
+    spec gone = lineup.order
+    needed = lineup.needed_for(position)
+    for index, next in needed {
+      invariant lineup.queue == queue and lineup.order == gone + needed[..index]
+
+      proof needed_may_go(queue, gone, needed, position, index)
+      lineup.add(next)
+    }
+
+    proof urgent_start_grows(queue, gone, needed, position)
   }
 
   lineup
@@ -127,10 +140,15 @@ pub fn Lineup.urgent_first(queue: [Request]) -> Lineup {
 
 // Returns the fewest commands that can go next and end with `last`, in the queue's order.
 fn Lineup.needed_for(self, last: Size) -> List<Size> {
+  proved require last < @queue.size and not @order.has(last)
+  claim is_needed(@queue, @order, result, last, 0)
+
   var needed: List<Size> = [last]
 
   // Whether a command can be passed depends only on those behind it, so they're settled first.
-  for position in reverse @waiting {
+  for index, position in reverse @waiting {
+    invariant is_needed(@queue, @order, needed, last, min(@waiting.get(index) else last, last))
+
     if position >= last { continue }
     request = @queue[position]
     if @overtaken[position] + needed.size > request.patience
@@ -143,4 +161,10 @@ fn Lineup.needed_for(self, last: Size) -> List<Size> {
 }
 
 // The whole order, if those that are waiting follow as they were.
-pub fn Lineup.with_the_rest(self) -> Order { @order + @waiting }
+pub fn Lineup.with_the_rest(self) -> Order {
+  claim is_allowed(@queue, result)
+  claim result[..@order.size] == @order and is_rising(result[@order.size..])
+
+  proof rest_may_follow(self)
+  @order + @waiting
+}

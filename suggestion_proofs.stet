@@ -67,7 +67,11 @@ spec fn Predictor.has_guess(self, order: [Size], queue: [Request], now: u64, hea
   @risks_in(order, queue, now, head).any(risk => risk.is_guess)
 }
 
-// The plain order begins as this one does, and has the rest as they were in the queue.
+// The plain order has this start, and the rest as they were in the queue.
+spec fn plain_after(start: [Size], queue: [Request]) -> [Size] {
+  start + own_order(queue).filter(position => not start.has(position))
+}
+
 spec fn Predictor.is_plain_or_cheaper(
   self,
   order: [Size],
@@ -75,32 +79,43 @@ spec fn Predictor.is_plain_or_cheaper(
   now: u64,
   head: u64,
 ) -> Bool {
-  start = start_of(queue, order)
-  plain = start + own_order(queue).filter(position => not start.has(position))
+  plain = plain_after(start_of(queue, order), queue)
   order == plain or @cost_in(order, queue, now, head) < @cost_in(plain, queue, now, head)
 }
 
 // Every other allowed order that begins the same way costs more, or the same with a higher position
 // where they first differ.
-spec fn Predictor.is_cheapest(self, order: [Size], queue: [Request], now: u64, head: u64) -> Bool {
+spec fn Predictor.is_cheapest(
+  self,
+  order: [Size],
+  start: [Size],
+  queue: [Request],
+  now: u64,
+  head: u64,
+) -> Bool {
   cost = @cost_in(order, queue, now, head)
   every other: Order {
-    if finishes(other, queue, start_of(queue, order)) and other != order {
+    if finishes(other, queue, start) and other != order {
       cost < @cost_in(other, queue, now, head)
         or (cost == @cost_in(other, queue, now, head) and comes_before(order, other))
     }
   }
 }
 
-spec fn Predictor.is_within_simple_orders(self, cost: Int, queue: Queue, now: u64) -> Bool {
-  if Lineup.urgent_first(queue.requests) returns start {
-    (if orders.soonest_due_first(queue, start) returns order {
+spec fn Predictor.is_within_simple_orders(
+  self,
+  cost: Int,
+  queue: Queue,
+  start: Lineup,
+  now: u64,
+) -> Bool {
+  start.queue == queue.requests
+    and (if orders.soonest_due_first(queue, start) returns order {
       cost <= @cost_in(order, queue.requests, now, queue.head)
     })
-      and (if orders.shortest_seek_first(queue, start) returns order {
-        cost <= @cost_in(order, queue.requests, now, queue.head)
-      })
-  }
+    and (if orders.shortest_seek_first(queue, start) returns order {
+      cost <= @cost_in(order, queue.requests, now, queue.head)
+    })
 }
 
 // So keeping the plain order in a tie agrees with giving a tie to the lower positions.
@@ -115,5 +130,34 @@ proof fn plain_order_comes_first(queue: [Request], start: [Size], plain: [Size],
     prove other.count_of(other[first]) == 1
     prove plain.count_of(other[first]) == 1
     prove not other[..first].has(other[first])
+  }
+}
+
+proof fn rising_rest_is_plain(queue: [Request], start: [Size], order: [Size]) {
+  require queue.size <= max_queue_size
+  require finishes(order, queue, start), is_rising(order[start.size..])
+
+  claim order == plain_after(start, queue)
+
+  rest = order[start.size..]
+  prove order == start + rest
+  prove every position in 0..queue.size { rest.has(position) != start.has(position) } by {
+    prove order.count_of(position) == 1
+  }
+
+  rising_is_the_others(start, rest, own_order(queue))
+}
+
+proof fn rising_is_the_others(start: [Size], rest: [Size], all: [Size]) {
+  decreases all.size
+  require is_rising(rest), every place, position in all { position == place }
+  require every position in rest { position < all.size }
+  require every position in 0..all.size { rest.has(position) != start.has(position) }
+
+  claim rest == all.filter(position => not start.has(position))
+
+  if all.last() is some(last) {
+    shorter = if start.has(last) { rest } else { rest[..rest.size - 1] }
+    rising_is_the_others(start, shorter, all[..last])
   }
 }

@@ -37,23 +37,55 @@ fn Predictor.suggestion_for(self, queue: Queue, now: u64) -> Suggestion fails No
   }
 
   claim if succeeds and requests.size <= 5 {
-    @is_cheapest(order_of(result.steps), requests, now, head)
+    order = order_of(result.steps)
+    @is_cheapest(order, start_of(requests, order), requests, now, head)
   }
 
-  claim if succeeds { @is_within_simple_orders(result.cost, queue, now) }
+  claim if succeeds and Lineup.urgent_first(requests) returns start {
+    start.order == start_of(requests, order_of(result.steps))
+      and @is_within_simple_orders(result.cost, queue, start, now)
+  }
 
-  original = @steps_for(queue, orders.as_given(queue), now)
+  given = orders.as_given(queue)
+  original = @steps_for(queue, given, now)
   start = Lineup.urgent_first(queue.requests)
   plain_order = start.with_the_rest()
 
   // If nothing has moved, there's no need to cost the same order again.
-  var best = if plain_order.is_sorted() {
-    copy original
-  } else {
-    @steps_for(queue, plain_order, now)
+  plain = if plain_order == given { copy original } else { @steps_for(queue, plain_order, now) }
+  best = @improve_on(plain, queue, start, now)
+
+  proof urgent_start_is_earliest(requests, start.order, order_of(best))
+  proof rising_rest_is_plain(requests, start.order, plain_order)
+  Suggestion {
+    cost: cost_of(best),
+    original_cost: cost_of(original),
+    is_guess: original.any(step => step.is_guess) or best.any(step => step.is_guess),
+    steps: best,
+  }
+}
+
+// Returns the plain order's steps, unless those of a candidate with the same start cost less.
+fn Predictor.improve_on(self, plain: [Step], queue: Queue, start: Lineup, now: u64) -> List<Step>
+    fails NoHistory {
+  spec requests = queue.requests
+  spec head = queue.head
+
+  proved require requests.is_empty() or @estimates.has_history()
+  proved require start.queue == requests and finishes(order_of(plain), requests, start.order)
+  proved require is_rising(order_of(plain)[start.order.size..])
+  proved require @are_steps_of(plain, order_of(plain), requests, now, head)
+  proved require cost_of(plain) == @cost_in(order_of(plain), requests, now, head)
+  claim succeeds and finishes(order_of(result), requests, start.order)
+  claim succeeds and @are_steps_of(result, order_of(result), requests, now, head)
+  claim succeeds and cost_of(result) == @cost_in(order_of(result), requests, now, head)
+  claim succeeds and (cost_of(result) < cost_of(plain) or result == plain)
+  claim succeeds and @is_within_simple_orders(cost_of(result), queue, start, now)
+  claim if succeeds and requests.size <= 5 {
+    @is_cheapest(order_of(result), start.order, requests, now, head)
   }
 
-  spec plain = best
+  var best = copy plain
   candidates = @candidates(queue, start, now)
   for index, order in candidates {
     invariant finishes(order_of(best), requests, start.order)
@@ -77,19 +109,14 @@ fn Predictor.suggestion_for(self, queue: Queue, now: u64) -> Suggestion fails No
   }
 
   prove every other: Order {
-    if finishes(other, requests, start.order) and other != plain_order {
-      comes_before(plain_order, other)
+    if finishes(other, requests, start.order) and other != order_of(plain) {
+      comes_before(order_of(plain), other)
     }
   } by {
-    plain_order_comes_first(requests, start.order, plain_order, other)
+    plain_order_comes_first(requests, start.order, order_of(plain), other)
   }
 
-  Suggestion {
-    cost: cost_of(best),
-    original_cost: cost_of(original),
-    is_guess: original.any(step => step.is_guess) or best.any(step => step.is_guess),
-    steps: best,
-  }
+  best
 }
 
 // Five commands have at most 120 orders, which are few enough to try them all.

@@ -37,3 +37,144 @@ pub spec fn start_of(queue: [Request], order: [Size]) -> [Size] {
 spec fn is_urgent(queue: [Request], position: Size) -> Bool {
   position < queue.size and queue[position].is_urgent
 }
+
+// Those of `gone` that were behind it are within its patience, and don't clash with it.
+spec fn can_wait_for(queue: [Request], gone: [Size], position: Size) -> Bool {
+  position < queue.size
+    and count_behind(gone, position) <= queue[position].patience
+    and every behind in gone {
+      behind <= position
+        or (behind < queue.size and not queue[position].clashes_with(queue[behind]))
+    }
+}
+
+// From position `from` on, it's `last` and just the waiting commands that can't wait for the
+// others.
+spec fn is_needed(queue: [Request], gone: [Size], needed: [Size], last: Size, from: Size) -> Bool {
+  last < queue.size
+    and needed.last() == last
+    and is_rising(needed)
+    and (every position in needed { from <= position <= last and not gone.has(position) })
+    and every position in from..last {
+      gone.has(position) or needed.has(position) != can_wait_for(queue, gone + needed, position)
+    }
+}
+
+// It has the urgent commands among the queue's first `count`, ends with one, and has no others but
+// those that couldn't wait.
+pub spec fn is_urgent_start(queue: [Request], start: [Size], count: Int) -> Bool {
+  (every position in start { position < count })
+    and (every position in 0..min(count, queue.size) {
+      if is_urgent(queue, position) { start.has(position) }
+    })
+    and (if start.last() is some(last) { is_urgent(queue, last) })
+    and (every place in 1..start.size {
+      is_urgent(queue, start[place - 1]) or start[place - 1] < start[place]
+    })
+    and every place, position in start {
+      if is_urgent(queue, position) { has_only_needed_ahead(queue, start[..=place], position) }
+    }
+}
+
+spec fn has_only_needed_ahead(queue: [Request], gone: [Size], last: Size) -> Bool {
+  every place in 0..gone.size - 1 {
+    gone[place] < last
+      and (is_urgent(queue, gone[place]) or not can_wait_for(queue, gone, gone[place]))
+  }
+}
+
+proof fn needed_may_go(queue: [Request], gone: [Size], needed: [Size], last: Size, index: Size) {
+  require is_needed(queue, gone, needed, last, 0), index < needed.size
+
+  claim may_go_next(queue, gone + needed[..index], needed[index])
+}
+
+proof fn urgent_start_grows(queue: [Request], gone: [Size], needed: [Size], last: Size) {
+  require is_urgent_start(queue, gone, last), is_urgent(queue, last)
+  require is_needed(queue, gone, needed, last, 0)
+
+  claim is_urgent_start(queue, gone + needed, last + 1)
+}
+
+proof fn rest_may_follow(lineup: Lineup) {
+  claim is_allowed(lineup.queue, lineup.order + lineup.waiting)
+
+  whole_lineups_are_allowed(lineup.queue, lineup.order + lineup.waiting)
+}
+
+pub proof fn urgent_start_is_earliest(queue: [Request], start: [Size], order: [Size]) {
+  require is_urgent_start(queue, start, queue.size), is_allowed(queue, order)
+  require start.size <= order.size, order[..start.size] == start
+
+  claim start_of(queue, order) == start
+  claim has_urgent_first(queue, order)
+
+  prove every place in start.size..order.size { not is_urgent(queue, order[place]) } by {
+    prove order.count_of(order[place]) == 1
+  }
+
+  prove every place in 0..start.size { start[..=place].all_distinct(each => each) } by {
+    allowed_orders_can_be_built(queue, order)
+  }
+
+  prove every other: Order {
+    if is_allowed(queue, other) and keeps_urgent_in_order(queue, other) {
+      every place, position in order {
+        if is_urgent(queue, position) { not other.first_items(place).has(position) }
+      }
+    }
+  } by {
+    prove every place in 0..start.size {
+      if is_urgent(queue, start[place]) { not other.first_items(place).has(start[place]) }
+    } by {
+      if is_urgent(queue, start[place]) {
+        none_is_earlier(queue, start[..=place], start[place], other)
+      }
+    }
+  }
+}
+
+proof fn none_is_earlier(queue: [Request], gone: [Size], last: Size, other: [Size]) {
+  require is_allowed(queue, other), keeps_urgent_in_order(queue, other)
+  require gone.last() == last, is_urgent(queue, last), gone.all_distinct(each => each)
+  require has_only_needed_ahead(queue, gone, last)
+
+  claim not other.first_items(gone.size - 1).has(last)
+
+  if other.find(last) is some(place) {
+    all_are_needed(queue, gone, last, other, place, 0)
+    pigeonhole(gone, each => each, other[..=place])
+  }
+}
+
+// By induction from the back of the queue: what `gone` has, the other order has by the same
+// command.
+proof fn all_are_needed(
+  queue: [Request],
+  gone: [Size],
+  last: Size,
+  other: [Size],
+  place: Size,
+  from: Size,
+) {
+  decreases last - from
+  require is_allowed(queue, other), keeps_urgent_in_order(queue, other)
+  require gone.last() == last, is_urgent(queue, last), gone.all_distinct(each => each)
+  require has_only_needed_ahead(queue, gone, last), other.get(place) == last, from <= last
+
+  claim every position in gone { position < from or other[..=place].has(position) }
+
+  if from < last {
+    all_are_needed(queue, gone, last, other, place, from + 1)
+    prove other.count_of(from) == 1
+    if gone.has(from) and not other[..=place].has(from) {
+      allowed_orders_can_be_built(queue, other)
+      waiting_command_is_respected(queue, other, place + 1, from)
+      pigeonhole(
+        gone.filter(each => each > from),
+        each => each,
+        other[..=place].filter(each => each > from),
+      )
+    }
+  }
+}
