@@ -126,7 +126,6 @@ proof fn plain_order_comes_first(queue: [Request], start: [Size], plain: [Size],
   claim comes_before(plain, other)
 
   if range_list(0, queue.size).find_where(place => other[place] != plain[place]) is some(first) {
-    prove every same in 0..first { other[same] == plain[same] }
     prove other.count_of(other[first]) == 1
     prove plain.count_of(other[first]) == 1
     prove not other[..first].has(other[first])
@@ -140,7 +139,6 @@ proof fn rising_rest_is_plain(queue: [Request], start: [Size], order: [Size]) {
   claim order == plain_after(start, queue)
 
   rest = order[start.size..]
-  prove order == start + rest
   prove every position in 0..queue.size { rest.has(position) != start.has(position) } by {
     prove order.count_of(position) == 1
   }

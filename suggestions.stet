@@ -88,10 +88,6 @@ fn Predictor.improve_on(self, plain: [Step], queue: Queue, start: Lineup, now: u
   var best = copy plain
   candidates = @candidates(queue, start, now)
   for index, order in candidates {
-    invariant finishes(order_of(best), requests, start.order)
-    invariant @are_steps_of(best, order_of(best), requests, now, head)
-    invariant cost_of(best) == @cost_in(order_of(best), requests, now, head)
-    invariant cost_of(best) < cost_of(plain) or best == plain
     invariant every tried in candidates[..index] {
       cost_of(best) <= @cost_in(tried, requests, now, head)
     }

@@ -109,10 +109,6 @@ pub proof fn urgent_start_is_earliest(queue: [Request], start: [Size], order: [S
   claim start_of(queue, order) == start
   claim has_urgent_first(queue, order)
 
-  prove every place in start.size..order.size { not is_urgent(queue, order[place]) } by {
-    prove order.count_of(order[place]) == 1
-  }
-
   prove every place in 0..start.size { start[..=place].all_distinct(each => each) } by {
     allowed_orders_can_be_built(queue, order)
   }
@@ -166,7 +162,6 @@ proof fn all_are_needed(
 
   if from < last {
     all_are_needed(queue, gone, last, other, place, from + 1)
-    prove other.count_of(from) == 1
     if gone.has(from) and not other[..=place].has(from) {
       allowed_orders_can_be_built(queue, other)
       waiting_command_is_respected(queue, other, place + 1, from)
