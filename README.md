@@ -58,8 +58,8 @@ use stet_deadlines::{stet, Predictor, Request};
 
 fn main() -> Result<(), Box<dyn std::error::Error>> {
     let predictor = stet::block_on(Predictor::load("hosts/rust/history.txt"))?;
-    let read = |first_sector, deadline| {
-        Request { first_sector, bytes: 4096, is_write: false, deadline, patience: 8 }
+    let read = |first_sector, deadline| Request {
+        first_sector, bytes: 4096, is_write: false, deadline, patience: 8, is_urgent: false,
     };
     let queue = [read(800_000_000, 60_000_000), read(0, 5_000_000), read(8, 5_000_000)];
 
@@ -85,7 +85,8 @@ fn main() -> Result<(), Box<dyn std::error::Error>> {
   seeks. So 10000 is one expected miss. How late a command is doesn't count.
 - **Each step has the very chance and guess mark** that ranking the suggested order gives. The whole
   is a guess if any chance is, in that order or in yours.
-- **You get your own order back** unless the suggested one costs strictly less.
+- **You get your own order back** unless the suggested one costs strictly less. If a command is
+  urgent, this rule and the next two change, as "Urgent commands" says below.
 - **Up to 5 commands** get the cheapest allowed order. A tie goes to the lower original position at
   the first place where the orders differ.
 - **At any length,** it costs no more than always taking the soonest due of the commands that may go
@@ -97,8 +98,8 @@ fn main() -> Result<(), Box<dyn std::error::Error>> {
 
 **A longer queue needn't get the best order.** It gets the cheapest of yours, the two simple ones,
 and six that weigh a command's service time against its time to spare, and put off any that would be
-late anyway. Those look only one command ahead. So they don't hurry a write for an urgent read that
-has to follow it, and they gain less when patience is short.
+late anyway. Those look only one command ahead. So they don't hurry a write for a read that's due soon
+and has to follow it, and they gain less when patience is short.
 
 **A cost is only as good as its chances,** and the next section says when those are too sure. A seek
 that has never been seen borrows another's times, so an order can look cheap for using it. The
@@ -108,10 +109,40 @@ These were measured on a simulated hard disk, and the last column on a history t
 
 | Commands | Misses a queue | By the shortest seek | Time | Slowest time found |
 |-:|-:|-:|-:|-:|
-| 32 | 2.2 | 8 | 0.8 ms | 3 ms |
-| 1,024 | 3 | 230 | 70 ms | 120 ms |
+| 32 | 2.2 | 8 | 1 ms | 4 ms |
+| 1,024 | 3 | 230 | 80 ms | 160 ms |
 
 Five commands take longer than 32, at 1.5 to 4.3 ms, since all their orders are tried.
+
+### Urgent commands
+
+Set `is_urgent` on a read or a write that a whole program is waiting for, such as a page fault. A
+tight deadline won't do instead, since a command that looks hopeless goes to the back.
+
+```rust
+let page_fault = Request { is_urgent: true, ..read(800_000_000, u64::MAX) };
+let queue = [read(0, 5_000_000), read(8, 5_000_000), page_fault];
+let suggestion = predictor.suggest(&queue, now, head)?;
+// Positions 2, 0 and 1. The hurry makes both others miss, so the cost rises from 0 to 20000.
+```
+
+- **Urgent commands go as early as they can,** in the queue's order, whatever their deadlines and
+  seeks. Any number may be urgent.
+- **An urgent command can still have to wait.** It never passes one that shares a sector with it if
+  either is a write, and never exceeds anyone's patience. The commands that it has to wait for move
+  up with it, in the queue's order, and no others do. So with an unrelated read, a write, and an
+  urgent read of what's written, the order is 1, 2, 0.
+- **The plain order** is yours with those commands moved up, and the rest left as they were. You get
+  it unless one that begins the same way, up to the last urgent command, costs strictly less.
+- **Up to 5 commands** get the cheapest allowed order that begins that way, with ties as above.
+- **At any length,** it costs no more than beginning that way and going on by the soonest due, or by
+  the shortest seek.
+- **`original_cost` is still that of your order as you gave it,** so `cost` can be the higher one.
+  The mark on the whole still looks at your order and the suggested one.
+- **Rankings know nothing of urgency.**
+
+On the simulated disk, with the last of 32 reads urgent, suggestions miss about 3 deadlines a queue.
+Serving it first and then taking the shortest seek misses about 8.5.
 
 ## How it predicts
 
@@ -197,8 +228,11 @@ Suggestions:
   sector with it, and never exceeds anyone's patience.
 - Its seeks follow the rule above. Its chances and marks are those that ranking it gives, and both
   costs and the mark on the whole follow from the two orders' rankings.
-- It costs less than your order, or else it is your order. It costs no more than either simple one.
-- Up to 5 commands, no allowed order is cheaper, and a tie goes as above.
+- Its urgent commands are in the queue's order, and no allowed order that keeps them so has any of
+  them earlier. Those that move up with one are in the queue's order too.
+- It costs less than the plain order, or else it is the plain order. With nothing urgent, that's
+  your own. It costs no more than beginning the same way and going on by either simple rule.
+- Up to 5 commands, no allowed order that begins the same way is cheaper, and a tie goes as above.
 - `suggest` always ends, and fails just as above.
 
 The proofs assume that memory doesn't run out.
@@ -215,7 +249,10 @@ The proofs assume that memory doesn't run out.
   times in a mixed order, a lone command's chance is within 1000 of the weighted share that's late.
   From 16 to 65,536 commands deep, it's within 500 of that for a sum of independent times.
 - That longer queues do clearly better than the simple orders. On the simulated disk, suggestions
-  for 32, 128 and 1,024 reads really miss at most 60% as many deadlines as the shortest seek.
+  for 32, 128 and 1,024 reads really miss at most 60% as many deadlines as the shortest seek. So
+  do those for 32 whose last is urgent, against serving it first and then taking the shortest seek.
+- That a queue of over 5 commands with none urgent gets the very suggestion that it got before there
+  was a mark. A fingerprint of 401 suggestions from then is compared.
 - That a suggestion takes under 5 ms for 32 commands and under 250 ms for 1,024, in the quickest of
   several calls, and that it doesn't panic on extreme numbers.
 - Reading the file, even one that's cut off or ends in zeros, and that loading it is the same as

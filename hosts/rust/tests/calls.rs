@@ -56,6 +56,25 @@ fn the_small_scheduler_shows_a_suggestion() {
     );
 }
 
+/// This is the README's example.
+#[test]
+fn an_urgent_command_goes_first_and_keeps_its_mark() {
+    let read = |first_sector, deadline| Request {
+        first_sector,
+        bytes: 4096,
+        is_write: false,
+        deadline,
+        patience: 8,
+        is_urgent: false,
+    };
+    let page_fault = Request { is_urgent: true, ..read(800_000_000, u64::MAX) };
+    let queue = [read(0, 5_000_000), read(8, 5_000_000), page_fault];
+    let suggestion = load("history.txt").unwrap().suggest(&queue, 0, 0).unwrap();
+    let steps = suggestion.steps.iter().map(|step| (step.position, step.request.is_urgent));
+    assert_eq!(steps.collect::<Vec<_>>(), [(2, true), (0, false), (1, false)]);
+    assert_eq!((suggestion.original_cost, suggestion.cost), (0, 20_000));
+}
+
 #[test]
 fn each_failure_to_suggest_is_told_apart() {
     use stet::Error::Failed;
