@@ -98,8 +98,8 @@ fn main() -> Result<(), Box<dyn std::error::Error>> {
 
 **A longer queue needn't get the best order.** It gets the cheapest of yours, the two simple ones,
 and six that weigh a command's service time against its time to spare, and put off any that would be
-late anyway. Those look only one command ahead. So they don't hurry a write for a read that's due soon
-and has to follow it, and they gain less when patience is short.
+late anyway. Those look only one command ahead. So they don't hurry a write for a read that's due
+soon and has to follow it, and they gain less when patience is short.
 
 **A cost is only as good as its chances,** and the next section says when those are too sure. A seek
 that has never been seen borrows another's times, so an order can look cheap for using it. The
