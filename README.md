@@ -185,13 +185,16 @@ command.
 
 ## What's proved
 
+The proofs are about what the library does with the completions that it's given. Reading them from a
+file, the calls from Rust, and how well a chance matches a real drive aren't proved.
+
 Learning:
 - A larger size or a longer seek never lands in a lower bucket. Between the first bucket and the
   last, each doubling has one of its own.
 - A decay step never raises a weight. It keeps 127/128 of it, rounded down.
-- A completion changes its own bucket and no other. There it adds its weight to the bin for its
-  time, and moves that bin's mean by its share of the bin's weight. Rounding never leaves a mean
-  stuck short of that time. No other bin's range moves.
+- A completion changes its own bucket and no other. There it decays every weight, adds its own to
+  the bin for its time, and moves that bin's mean by its share of the bin's weight. Rounding never
+  leaves a mean stuck short of that time. No other bin's range moves.
 - A bucket that has only ever had one time has it as both its shortest and its longest. So by the
   rules below, a time that never varies is predicted exactly, at any depth.
 - A bucket's count of completions starts at 0, and each of its own adds 1, up to 16.
@@ -206,34 +209,41 @@ Ranking:
   the buckets with fewer than 16 completions had seen.
 - `rank` never panics, and fails only if there's no history and the queue isn't empty.
 
-Chances. "Times" here are those in the ranges of a histogram's bins that have weight. A range goes
-no further than a sixteenth of its mean to each side. It can take in times that were never recorded,
-and leave out ones that were:
+Chances:
 - A chance is from 0 to 10000.
 - A command is predicted from its own bucket, or if that has no history, from the nearest that has.
-- A deadline before `now` gets 10000, and the largest `u64` gets 0. The next three are about every
-  deadline but that largest one.
-- A command gets 10000 if it's late even when it and all ahead of it take their shortest times, and
-  0 if it's on time even when they take their longest.
-- The first command's chance is within 11 of the share of the weight that's late, unless its
-  deadline falls inside a range.
-- To within 11, any command's chance lies between that share if all ahead of it take their shortest
-  times, and that share if they take their longest. A range that the deadline falls inside counts as
-  on time for the first, and late for the second, and ranges that overlap count as one. The gap
-  between the two widens quickly along a queue, and where a chance falls in it is only tested.
+- A deadline before `now` gets 10000. The largest `u64` means no deadline, and always gets 0.
+- A command with a deadline gets 10000 if it's late even when it and all ahead of it take their
+  shortest times, and 0 if it's on time even when they take their longest.
+- The first command's chance is within 11 of the weighted share of its times that would be late,
+  unless its deadline falls inside a bin's range, as a close call's usually does.
+- Any chance lies between a best case and a worst, to within 11. Each is the weighted share of the
+  command's own times that would be late. In the best, all ahead of it take their shortest times,
+  and a range that the deadline falls inside counts as on time. In the worst, they take their
+  longest, and that range counts as late. Ranges that overlap count as one.
 - A command never gets a lower chance than one that's ahead of it and is due no sooner.
 
+These leave two gaps:
+- "Times" are those in the ranges of a histogram's bins, and not the very ones that were recorded. A
+  range goes no further than a sixteenth of its mean to each side. It can take in times that never
+  happened, and leave out ones that did.
+- The best and worst cases move apart quickly along a queue, and are soon 0 and 10000 for a close
+  call. So that such a chance is accurate is only tested.
+
 Suggestions:
-- A suggested order has every command exactly once, never swaps a write with a command that shares a
-  sector with it, and never exceeds anyone's patience.
-- Its seeks follow the rule above. Its chances and marks are those that ranking it gives, and both
-  costs and the mark on the whole follow from the two orders' rankings.
-- Its urgent commands are in the queue's order, and no allowed order that keeps them so has any of
-  them earlier. Those that move up with one are in the queue's order too.
-- It costs less than the plain order, or else it is the plain order. With nothing urgent, that's
-  your own. It costs no more than beginning the same way and going on by either simple rule.
-- Up to 5 commands, no allowed order that begins the same way is cheaper, and a tie goes as above.
-- `suggest` always ends, and fails just as above.
+- A suggested order is allowed: it has every command exactly once, never swaps a write with a
+  command that shares a sector with it, and never exceeds anyone's patience.
+- Each seek is the distance from where the head was left. The chances and marks are those that
+  ranking the order gives. Both costs, and the mark on the whole, follow from ranking it and yours.
+- Urgent commands stay in the queue's order, and no allowed order that keeps them so has any of them
+  earlier. The commands that one has to wait for go ahead of it in the queue's order too.
+- You get the plain order or a cheaper one. With nothing urgent, the plain order is your own.
+- It costs no more than going on from the last urgent command by the soonest due, or by the shortest
+  seek. With nothing urgent, those two start from the front.
+- With up to 5 commands, it's the cheapest allowed order that's the same up to the last urgent one.
+  A tie goes to the lower original position at the first place where the orders differ.
+- `suggest` always ends, and gives each of its three failures just when "Suggesting an order" says.
+  That it never panics is only tested.
 
 The proofs assume that memory doesn't run out.
 
