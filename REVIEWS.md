@@ -74,3 +74,96 @@ with no seek, and 16 of 10 ms with a seek of 1,000,000, unless it says otherwise
   a bad path. Files of 5 million lines that were replaced, emptied, added to or removed during a
   load. Two loads at once, with one moved to another thread.
 - Suggestions for 1,024 commands, which took under 200 ms, and a ranking of a million, 3 to 10 s.
+
+## 2027-01-07, a second review, at 0fc7211
+
+Three more bugs were found, of which two are minor. The first of the gaps below could hurt more than
+any of them. Everything was tried from Rust, on a crate built by `stet release --lib rust`, with the
+same defaults as above. The code hasn't changed since the first review, so its two bugs are open.
+
+### Bug 3. In a young bucket, one stall does make its commands look hopeless
+**Input.** Record 16 completions with a seek of 0 that took 1 ms. Then, with a seek of 1,000,000,
+record 16 that took 10 ms and one that took 30 s. Ask about six reads with a patience of 2,000:
+sector 0 due at 0.5 ms, and then for k from 0 to 4, sector 1,000,000 + 8 × k due at 10 + k ms.
+
+**Right answer.** The order 1, 2, 3, 4, 5, 0, which is what's suggested before the stall. After it,
+ranking that order gives a cost of 13125. A longer queue needn't get the best order, but NOTES.md
+says that it's steered so that "one long stall doesn't make its commands look hopeless".
+
+**Got.** The queue comes back unchanged at 60000, so all six miss, and it isn't marked as a guess.
+It does so with anything tried from 15 to 35 completions of 10 ms before the stall. With 36 or more,
+the order is right. So is that for just the first five commands.
+
+### Bug 4 (minor). Evenly spread times can be over 1000 off
+**Input.** Record 300 completions with a seek of 0. Each took 5,000,000 + (x mod 240,001) ns, where
+x is the next number of SplitMix64 with the seed 15952. The first three times are 5,234,321,
+5,185,909 and 5,115,520. Rank a lone command that's due at 5,115,000.
+
+**Right answer.** Within 1000 of 3322, the weighted share that would be late. NOTES.md promises that
+for hundreds of evenly spread times in a mixed order. README.md's worst measured error is 620.
+
+**Got.** 4462, which is 1140 off, and isn't marked. It's rare. Of 60,000 seeds at each length, these
+had a deadline that was so far off:
+
+| Completions | Over 620 | Over 1000 |
+|-:|-:|-:|
+| 200 | 3,399 | 8 |
+| 300 | 1,292 | 2 |
+| 500 | 583 | 1 |
+
+### Bug 5 (minor). A file that's cut off inside its byte-order mark is refused
+**Input.** Load a file of just the byte EF, or of EF BB, with or without zeros after those two.
+
+**Right answer.** A predictor with no history, by rule 10, as for a file of EF BB BF. A good first
+line can begin that way.
+
+**Got.** `BadLine` at line 1. No completion is lost, since the file has none.
+
+### Known gaps that could hurt, for the owner to decide
+- **While commands keep arriving, following the suggestions can miss ten times as many deadlines as
+  the shortest seek.** The project's tests and README.md's table only serve a fixed queue to its
+  end. Here 3,000 reads were drawn as on that simulated disk, with its history. They arrived at
+  random (Poisson) times, each due 10 to 384 ms later. The scheduler asked about what was waiting,
+  in order of arrival, served the first step, recorded it, took off the patience that was used, and
+  asked again. Asking took no time. The shortest seek kept to the same patience. Over five seeds:
+
+  | Mean time between arrivals | Patience | Misses by suggestions | By the shortest seek |
+  |-:|-:|-:|-:|
+  | 12 ms | 8 | 124 to 236 | 137 to 180 |
+  | 11 ms | 8 | 380 to 2,367 | 177 to 217 |
+  | 10 ms | 8 | **2,461 to 2,734** | 232 to 270 |
+  | 9 ms | unlimited | 285 to 333 | 275 to 323 |
+
+  A patience of 8 is that of README.md's example. At 10 ms the queue grew to over 300, where the
+  shortest seek kept it under 25. With unlimited patience the misses were level, but the worst was
+  over 24 s late, against 0.3 s. Serving each suggestion whole before asking again missed about as
+  many at 10 ms, and more in the other rows. It's listed as a gap since the rules allow it: a cost
+  counts neither how long an order takes nor how late a command is. For instance, 32 overdue reads
+  that go back and forth between two distant streams come back unchanged, as the rules require.
+- **A larger command in the same bucket is called safe, and isn't marked.** After 100 completions of
+  16 MiB that took 80 ms, 1 GiB due in 100 ms gets 0, though at that rate it takes 5 s. After 100 of
+  516 KiB that took 2.7 ms, 1 MiB due in 3 ms gets 0.
+- **Reads hide slow writes.** After 100 writes of 2 ms and then 1,000 reads of 100 µs, a write due
+  in 1 ms gets 0, and isn't marked.
+- **A bucket that's seldom used doesn't learn that the drive has slowed.** Record 16 completions of
+  1 ms for both 4096 and 8192 bytes, and then 100,000 of 50 ms for 4096 bytes. 8192 bytes due in
+  2 ms gets 0, and isn't marked.
+- **Appending after a crash, without truncating first, can cost the whole history.** `4096 0 95`
+  followed by a new line's `4096 0 95000` fails every later load, and so do a power cut's zeros
+  once a line follows them. A cut after `40` loads without a word, as a size of 404,096. README.md
+  says to truncate, but a load doesn't tell the caller that the file was cut off.
+
+### What was tried and held
+- README.md's two commands, from a clean clone.
+- 3,000 queues of up to 48 commands, with urgency, overlapping writes and short patience. Each order
+  was allowed, and cost what ranking it gives. Moving the clock and the sectors up, as far as near
+  the largest `u64`, changed no order or cost.
+- Queues of 2 to 512 commands from 30 buckets with rare stalls, against sampling the weighted
+  history. The worst chance was about 300 off.
+- Fixed queues on a drive with no cost for seeks, and on the simulated disk with a history of as few
+  as 320 completions and a stall. Suggestions missed far fewer than the shortest seek.
+- Thousands of dropped and failed loads, suggestions and short-lived threads, which leaked no memory
+  or files. Predictors that outlived the thread that made them, and 200 at once.
+- Stacks of 64 KiB. At 32 KiB `rank` and `suggest` are refused, and the predictor survives.
+- Two million calls of `record`, which caused no page fault and didn't grow the predictor.
+- Suggestions for 1,024 commands that all clash, all tie or are half urgent, in under 130 ms.
