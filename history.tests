@@ -65,6 +65,18 @@ test "wherever a file is cut off, it gives just the completions whose lines are 
     == completions[..whole_lines]
 }
 
+test "a file that's cut off inside its byte-order mark has no history" {
+  start = byte_order_mark.bytes[..each(1, 2)]
+  expect read_back(concat([start, zeros(each(0, 1, 4096))])).is_empty()
+}
+
+test "part of a byte-order mark is refused anywhere but as the whole file" {
+  start = byte_order_mark.bytes[..each(1, 2)]
+  expect read_back(concat([start, each("\n", "\r", " ", "1", "\u{0}\n")])) fails :bad_line(1)
+  expect read_back(concat([each("\u{feff}", " ", "\u{0}"), start])) fails :bad_line(1)
+  expect read_back(concat(["4096 0 5\n", start])) fails :bad_line(2)
+}
+
 test "a last line with no newline is still refused if no cut could have left it" {
   line =
     each("1 2 3 4", "1 -2", "1,2,3", "x", "1 2 18446744073709551616", "1 2 3\r4 5 6\r", "x\u{0}")
