@@ -65,6 +65,28 @@ test "wherever a file is cut off, it gives just the completions whose lines are 
     == completions[..whole_lines]
 }
 
+// Everything else that a good file may have around a completion.
+data Layout { has_comment: Bool, has_blank_line: Bool, is_padded: Bool, ends_with_cr: Bool }
+
+test "a file of any layout may be cut off at every byte" (lines: [(Completion, Layout); 2]) {
+  var contents: Text = each("", "\u{feff}"), line_ends = List<Int>()
+  for (completion, layout) in lines {
+    ending = if layout.ends_with_cr { "\r\n" } else { "\n" }
+    padding = if layout.is_padded { " \t" } else { "" }
+    if layout.has_comment { contents.add("{padding}# 5 µs{ending}") }
+    if layout.has_blank_line { contents.add("{padding}{ending}") }
+    contents.add("{padding}{completion.bytes} {padding}{completion.seek_sectors} ")
+    contents.add("{completion.service_nanos}{padding}{ending}")
+    line_ends.push(contents.size)
+  }
+
+  for size in 0..=contents.size {
+    whole = lines[..line_ends.count(end => end <= size)].map(((completion, _)) => completion)
+    expect read_back(contents.bytes[..size]) == whole
+    expect read_back(concat([contents.bytes[..size], zeros(3)])) == whole
+  }
+}
+
 test "a file that's cut off inside its byte-order mark has no history" {
   start = byte_order_mark.bytes[..each(1, 2)]
   expect read_back(concat([start, zeros(each(0, 1, 4096))])).is_empty()
