@@ -21,8 +21,9 @@
    first call of the library may allocate, for its runtime.
 8. A deadline of the largest u64 is never missed: its chance is 0.
 9. A completion changes only its own bucket.
-10. A history file that's cut off gives the completions on its whole lines, and no others. So
-    a last line with no newline is left out, even if it was complete.
+10. A history file that's cut off at any byte gives the completions on its whole lines, and no
+    others. So a last line with no newline is left out, even if it was complete, and a file with
+    just part of a byte-order mark has no history.
 11. A time that never varies is predicted exactly, at any depth.
 12. A chance that depends on a bucket with fewer than 16 completions is always marked as a guess.
 13. A suggested order has every command exactly once, never swaps a write with a command that shares

@@ -76,6 +76,7 @@ fn read_completions(path: Path, visit: fn(Completion)) {
   // A line with no newline may be cut off or still being written, so its numbers can't be trusted.
   // A power cut can leave zeros after it.
   if lines.next_from_buffer(edit unread, ended: true)
+      and not is_cut_off_in_mark(lines)
       and not could_begin_a_line(current_line(lines).trim_end_chars("\u{0}")) {
     fail LoadError.bad_line(lines.number)
   }
@@ -86,6 +87,10 @@ const byte_order_mark = "\u{feff}"
 fn current_line(lines: LineReader) -> [u8] {
   line = lines.line()
   if lines.number == 1 { line.strip_prefix(byte_order_mark) else line } else { line }
+}
+
+fn is_cut_off_in_mark(lines: LineReader) -> Bool {
+  lines.number == 1 and byte_order_mark.bytes.starts_with(lines.line().trim_end_chars("\u{0}"))
 }
 
 fn could_begin_a_line(start: [u8]) -> Bool {
