@@ -355,3 +355,41 @@ test "a longer queue's search allows for the time that the urgent commands take"
   suggestion = two_speeds().suggest(queue + [urgent(read_at(far))], 0, 0)
   expect suggestion.order()[0] == 7 and suggestion.cost == 10_000
 }
+
+fn write_at(first_sector: u64, due_milliseconds: u64? = none) -> Request {
+  Request { ..read_at(first_sector, due_milliseconds), is_write: true }
+}
+
+fn of_size_0(request: Request) -> Request { Request { ..request, bytes: 0 } }
+
+test "a flush never passes a write, though it may pass a read" {
+  flush = of_size_0(write_at(0, 2))
+  held = two_speeds().suggest([write_at(far), flush], 0, 0)
+  expect held.order() == [0, 1] and held.costs() == (10_000, 10_000)
+
+  passed = two_speeds().suggest([read_at(far), flush], 0, 0)
+  expect passed.order() == [1, 0] and passed.costs() == (10_000, 0)
+}
+
+test "a read of size 0 is no flush" {
+  suggestion = two_speeds().suggest([write_at(far), of_size_0(read_at(0, 2))], 0, 0)
+  expect suggestion.order() == [1, 0] and suggestion.costs() == (10_000, 0)
+}
+
+test "no write passes a flush, though a read may" {
+  flush = of_size_0(write_at(far))
+  passed = two_speeds().suggest([flush, read_at(0, 2)], 0, 0)
+  expect passed.order() == [1, 0] and passed.costs() == (10_000, 0)
+
+  write = each(write_at(0, 2), of_size_0(write_at(0, 2)), urgent(write_at(0, 2)))
+  held = two_speeds().suggest([flush, write], 0, 0)
+  expect held.order() == [0, 1] and held.costs() == (10_000, 10_000)
+}
+
+test "an urgent flush takes the writes ahead of it along" {
+  queue = [read_at(8), write_at(far), urgent(of_size_0(write_at(0)))]
+  suggestion = two_speeds().suggest(queue, 0, 0)
+  expect suggestion.order() == [1, 2, 0]
+  expect suggestion.seeks() == [1_000_000, 1_000_008, 8]
+  expect suggestion.costs() == (0, 0)
+}
