@@ -165,6 +165,7 @@ export fn Predictor.suggest(self, queue: [Request], now: u64, head: u64) -> Sugg
   }
 
   claim if succeeds { is_allowed(queue, order_of(result.steps)) }
+  claim if succeeds { keeps_flushes_in_place(queue, order_of(result.steps)) }
   claim if succeeds { @is_account_of(result, queue, now, head) }
 
   claim if succeeds { has_urgent_first(queue, order_of(result.steps)) }

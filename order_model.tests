@@ -38,6 +38,7 @@ pub fn sectors_of(request: Request) -> List<u64> {
 }
 
 fn must_keep_order(a: Request, b: Request) -> Bool {
+  if a.is_write and b.is_write and (a.bytes == 0 or b.bytes == 0) { return true }
   (a.is_write or b.is_write) and sectors_of(a).any(sector => sectors_of(b).has(sector))
 }
 

@@ -8,6 +8,22 @@ spec fn own_order(queue: [Request]) -> [Size] {
   range_list(0, queue.size).map(place => Size.of(place) else 0)
 }
 
+// A write of size 0 never swaps places with another write. This doesn't call `clashes_with`, so
+// that a slip there would break the proof.
+spec fn keeps_flushes_in_place(queue: [Request], order: [Size]) -> Bool {
+  every later in 0..order.size {
+    every earlier in 0..later {
+      if is_flush_and_write(queue, order[earlier], order[later]) { order[earlier] < order[later] }
+    }
+  }
+}
+
+spec fn is_flush_and_write(queue: [Request], a: Size, b: Size) -> Bool {
+  first = queue.get(a) else return false
+  second = queue.get(b) else return false
+  first.is_write and second.is_write and (first.bytes == 0 or second.bytes == 0)
+}
+
 // The queue that `rank` would be given for an order.
 spec fn commands_in(order: [Size], queue: [Request], head: u64) -> [Command] {
   range_list(0, order.size).map(place => command_at(place, order, queue, head))
