@@ -27,7 +27,8 @@
 11. A time that never varies is predicted exactly, at any depth.
 12. A chance that depends on a bucket with fewer than 16 completions is always marked as a guess.
 13. A suggested order has every command exactly once, never swaps a write with a command that shares
-    a sector with it, and never exceeds anyone's patience. Urgency makes no exception.
+    a sector with it, and never exceeds anyone's patience. A write of size 0 never swaps places with
+    another write. Urgency makes no exception.
 14. A suggested order never costs more than the plain order, and its chances are those that ranking
     it gives. The plain order is the caller's own, with the urgent commands moved up by rule 15.
 15. Urgent commands go as early as rule 13 lets them, in the queue's order.

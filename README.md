@@ -78,6 +78,10 @@ fn main() -> Result<(), Box<dyn std::error::Error>> {
   leaves the head at its first sector plus that count. Its seek is the distance, either way, from
   the head to its first sector.
 - **Two commands that cover a common sector keep their order** if either is a write.
+- **A write of size 0 is a flush.** It keeps its order with every other write, before or behind it,
+  whatever their sectors, and even if one is urgent. Reads may pass it, and be passed by it. It has
+  a seek like any other command, and leaves the head at its first sector. A read of size 0 is no
+  flush.
 - **Patience** is the most commands from behind one that may go ahead of it. It counts within one
   call, so if you ask again, first take off those that have already passed it. Otherwise a hopeless
   command can still wait for ever.
@@ -232,7 +236,8 @@ These leave two gaps:
 
 Suggestions:
 - A suggested order is allowed: it has every command exactly once, never swaps a write with a
-  command that shares a sector with it, and never exceeds anyone's patience.
+  command that shares a sector with it, never swaps a write of size 0 with another write, and never
+  exceeds anyone's patience.
 - Each seek is the distance from where the head was left. The chances and marks are those that
   ranking the order gives. Both costs, and the mark on the whole, follow from ranking it and yours.
 - Urgent commands stay in the queue's order, and no allowed order that keeps them so has any of them

@@ -5,7 +5,8 @@ import ./buckets { sector_bytes }
 // A queued read or write that may be moved.
 pub data Request {
   first_sector: u64,
-  // It covers this many bytes' worth of 512-byte sectors, rounded up.
+  // It covers this many bytes' worth of 512-byte sectors, rounded up. A write of size 0 is a
+  // flush, which keeps its order with every other write.
   bytes: u64,
   is_write: Bool,
   // When it has to be finished, in nanoseconds on the same clock as `now`. The largest u64 means
@@ -30,11 +31,15 @@ pub fn Request.seek_from(self, head: u64) -> u64 {
   max(@first_sector, head) - min(@first_sector, head)
 }
 
-// Swapping two that clash would read stale data or lose a write.
+// Swapping two that clash would read stale data or lose a write. A write of size 0 is a flush, so
+// it clashes with every other write.
 pub fn Request.clashes_with(self, other: Request) -> Bool {
   claim result
-    == ((@is_write or other.is_write)
-      and any sector: i128 { @covers(sector) and other.covers(sector) })
+    == ((@is_write and other.is_write and (@bytes == 0 or other.bytes == 0))
+      or ((@is_write or other.is_write)
+        and any sector: i128 { @covers(sector) and other.covers(sector) }))
+
+  if @is_write and other.is_write and (@bytes == 0 or other.bytes == 0) { return true }
 
   spec first = i128(max(@first_sector, other.first_sector))
   prove if first < min(@end_sector(), other.end_sector()) { @covers(first) and other.covers(first) }

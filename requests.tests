@@ -26,10 +26,20 @@ test "two commands clash if they share a sector and either is a write" {
   expect not read_at(0, 4096).clashes_with(read_at(0, 4096))
 }
 
-test "a command of no bytes clashes with nothing, even inside another" {
+test "a write of no bytes clashes with every other write, wherever it is" {
+  flush = write_at(each(u64(0), 3, 8, 1_000_000), 0)
+  write = write_at(0, each(u64(0), 4096))
+  expect flush.clashes_with(write) and write.clashes_with(flush)
+}
+
+test "no other command of no bytes clashes, even inside another" {
   sector = each(u64(0), 3, 8)
-  expect not write_at(sector, 0).clashes_with(write_at(0, 4096))
-  expect not write_at(0, 4096).clashes_with(write_at(sector, 0))
+  (a, b) = each(
+    (write_at(sector, 0), read_at(0, 4096)),
+    (read_at(sector, 0), write_at(0, 4096)),
+    (read_at(sector, 0), write_at(sector, 0)),
+  )
+  expect not a.clashes_with(b) and not b.clashes_with(a)
 }
 
 test "a queue is refused for its length, and then for its first command that ends too far" {
