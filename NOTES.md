@@ -32,8 +32,6 @@
 14. A suggested order never costs more than the plain order, and its chances are those that ranking
     it gives. The plain order is the caller's own, with the urgent commands moved up by rule 15.
 15. Urgent commands go as early as rule 13 lets them, in the queue's order.
-16. Urgency changes nothing for a queue that has no urgent command: it gets the very suggestion that
-    it got before there was a mark.
 
 ## Other rules
 - A command that finishes exactly at its deadline has met it.

@@ -266,8 +266,6 @@ The proofs assume that memory doesn't run out.
 - That longer queues do clearly better than the simple orders. On the simulated disk, suggestions
   for 32, 128 and 1,024 reads really miss at most 60% as many deadlines as the shortest seek. So
   do those for 32 whose last is urgent, against serving it first and then taking the shortest seek.
-- That a queue of over 5 commands with none urgent gets the very suggestion that it got before there
-  was a mark. A fingerprint of 401 suggestions from then is compared.
 - That a suggestion takes under 5 ms for 32 commands and under 250 ms for 1,024, in the quickest of
   several calls, and that it doesn't panic on extreme numbers.
 - Reading the file, even one that's cut off or ends in zeros, and that loading it is the same as

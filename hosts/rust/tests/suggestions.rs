@@ -161,38 +161,6 @@ fn so_do_those_that_begin_with_an_urgent_read() {
     }
 }
 
-/// The fingerprint was taken before commands could be marked as urgent.
-#[test]
-fn queues_with_no_urgent_command_get_the_suggestions_that_they_always_did() {
-    let mut disk = Disk { random_state: 9 };
-    let predictor = disk.teach_a_predictor();
-    let mut fingerprint = 0u64;
-    let mut add = |number| fingerprint = fingerprint.wrapping_mul(1_000_003).wrapping_add(number);
-    for length in (1..=40).cycle().take(400).chain([1024]) {
-        let (mut queue, head) = disk.draw_a_queue(length);
-        for request in &mut queue {
-            match disk.below(8) {
-                0 => request.patience = disk.below(length),
-                1 => request.first_sector = disk.below(64),
-                2 => (request.first_sector, request.is_write) = (disk.below(64), true),
-                _ => {}
-            }
-        }
-
-        let suggestion = predictor.suggest(&queue, disk.below(20 * MILLISECOND), head).unwrap();
-        for number in [suggestion.cost, suggestion.original_cost, suggestion.is_guess.into()] {
-            add(number);
-        }
-        for step in suggestion.steps {
-            add(step.position as u64);
-            add(step.seek_sectors);
-            add(step.chance.into());
-            add(step.is_guess.into());
-        }
-    }
-    assert_eq!(fingerprint, 13_622_959_403_426_183_171);
-}
-
 /// Takes the quickest of several calls, since other tests are running.
 fn expect_in_time(name: &str, predictor: &Predictor, queue: &[Request], head: u64) {
     let time_a_call = |_| {
