@@ -393,3 +393,32 @@ test "an urgent flush takes the writes ahead of it along" {
   expect suggestion.seeks() == [1_000_000, 1_000_008, 8]
   expect suggestion.costs() == (0, 0)
 }
+
+// Like `two_speeds`, but its long seeks took these times.
+fn with_long_seeks(times: [u64]) -> Predictor {
+  var predictor = Predictor()
+  for _ in 0..16 {
+    predictor.record(Completion { bytes: 4096, seek_sectors: 0, service_nanos: millisecond })
+  }
+
+  for service_nanos in times {
+    predictor.record(Completion { bytes: 4096, seek_sectors: far, service_nanos })
+  }
+
+  predictor
+}
+
+// The first is hopeless, and the other five are on time only if they go ahead of it.
+fn five_behind_a_hopeless_one() -> List<Request> {
+  [Request { ..read_at(0), deadline: millisecond / 2 }]
+    + List.filled_by(5, k => read_at(far + 8 * u64(k), 10 + u64(k)))
+}
+
+test "one stall in a young bucket doesn't make its commands look hopeless, but is in their cost" {
+  count = each(15..=40)
+  predictor = with_long_seeks(List.filled(count, 10 * millisecond) + [30_000 * millisecond])
+  suggestion = predictor.suggest(five_behind_a_hopeless_one(), 0, 0)
+  expect suggestion.order() == [1, 2, 3, 4, 5, 0] and not suggestion.is_guess
+  expect suggestion.original_cost == 60_000 and suggestion.cost > 11_000
+  if count == 16 { expect suggestion.cost == 13_125 }
+}
