@@ -25,3 +25,23 @@ test "a long stall doesn't change a typical time" {
   var times = TypicalTimes(estimates)
   expect times.nanos_for(small) == 1_000_000
 }
+
+// Times outside this range share a bin with others that are far from them.
+type UsualNanos = u64 where 1024 <= it <= 60_000_000_000
+
+test "from 16 completions on, no single stall changes a typical time, wherever it falls" (
+  usual: UsualNanos,
+  extra_nanos: u64,
+  place: u8,
+) {
+  stall = (2 * usual).saturating_add(extra_nanos)
+  var estimates = Estimates()
+  for earlier_count in 0..300 {
+    estimates.record(small, if earlier_count == place { stall } else { usual })
+    if earlier_count < 15 { continue }
+
+    var times = TypicalTimes(estimates)
+    expect times.nanos_for(small) == usual
+    expect times.nanos_for(distant) == usual
+  }
+}
