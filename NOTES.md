@@ -32,6 +32,8 @@
 14. A suggested order never costs more than the plain order, and its chances are those that ranking
     it gives. The plain order is the caller's own, with the urgent commands moved up by rule 15.
 15. Urgent commands go as early as rule 13 lets them, in the queue's order.
+16. Once a bucket has 16 completions, a single stall among them, however long, doesn't make its
+    commands look hopeless when an order is chosen. Chances and costs still count it.
 
 ## Other rules
 - A command that finishes exactly at its deadline has met it.
@@ -62,5 +64,5 @@
 - The library never writes the history file. Adding new completions to it is the scheduler's job.
 - A long load yields to the caller's other futures about once a millisecond, but each read of the
   file blocks the thread that polls it.
-- Orders for over 5 commands are steered by each bucket's mean time without its fastest and slowest
-  32nd, so one long stall doesn't make its commands look hopeless. Their costs still count it.
+- Orders for over 5 commands are steered by each bucket's typical time. That's its mean without its
+  fastest and slowest 32nd, or without the newest completion's share at each end if that's more.

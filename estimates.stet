@@ -47,13 +47,21 @@ pub spec fn Estimates.is_after_recording(
   }
 }
 
-// Returns the likely service times of a command in this bucket. A bucket with no history borrows
-// from the nearest one that has some, so this is none only if nothing has been recorded at all.
+// Returns the likely service times of a command in this bucket.
 pub fn Estimates.quantiles(self, bucket: Bucket, rounding: Rounding) -> Quantiles? {
   claim (result is not none) == @has_history()
   claim if result is some(times) { times == @histogram_for(bucket).quantiles(rounding) }
 
-  @histograms[try @nearest_with_history(index_of(bucket))].quantiles(rounding)
+  (try @source_for(bucket)).quantiles(rounding)
+}
+
+// A bucket with no history borrows from the nearest one that has some, so this is none only if
+// nothing has been recorded at all.
+pub fn Estimates.source_for(self, bucket: Bucket) -> read Histogram? {
+  claim (result is not none) == @has_history()
+  claim if result is some(source) { source == @histogram_for(bucket) }
+
+  @histograms[try @nearest_with_history(index_of(bucket))]
 }
 
 // The histogram that a command in this bucket is predicted from.

@@ -149,6 +149,13 @@ pub fn Histogram.quantiles(self, rounding: Rounding = to_nearest) -> Quantiles {
   quantiles
 }
 
+// The most quantiles that one completion can have. No other weighs as much as the newest.
+pub fn Histogram.newest_share(self) -> Int {
+  proved require @has_history
+
+  (fresh_weight * quantile_count).ceil_div(@weights.sum(weight => Int(weight)))
+}
+
 // Spaces `times` evenly over a bin's range.
 fn Histogram.spread_over_range(self, bin: BinIndex, edit times: [u64], rounding: Rounding) {
   claim every nanos in times { @range_start(bin) <= nanos <= @range_end(bin) }

@@ -3,7 +3,7 @@
 
 import ./buckets { Bucket, distance_bucket_count, size_bucket_count }
 import ./estimates { Estimates }
-import ./histogram { Quantiles, quantile_count, to_nearest }
+import ./histogram { Histogram, quantile_count }
 
 // A queue uses few of the buckets, so each time is worked out when it's first asked for.
 pub type TypicalTimes {
@@ -21,16 +21,18 @@ pub fn TypicalTimes.new(estimates: Estimates) -> TypicalTimes {
 pub fn TypicalTimes.nanos_for(edit self, bucket: Bucket) -> u64 {
   if @known[bucket.size][bucket.distance] is some(nanos) { return nanos }
 
-  quantiles = @estimates.quantiles(bucket, to_nearest) else panic("there's no history")
-  nanos = trimmed_mean(quantiles)
+  nanos = trimmed_mean(@estimates.source_for(bucket) else panic("there's no history"))
   @known[bucket.size][bucket.distance] = nanos
   nanos
 }
 
-// In a plain mean, one long stall would make every command of its bucket look hopeless.
-const trimmed_from_each_end = quantile_count / 32
+// In a plain mean, one long stall would make every command of its bucket look hopeless. So each end
+// loses a 32nd, or a whole completion's share if that's more. The middle is always kept.
+fn trimmed_mean(histogram: Histogram) -> u64 {
+  proved require histogram.has_history
 
-fn trimmed_mean(quantiles: Quantiles) -> u64 {
-  kept = quantiles[trimmed_from_each_end..quantile_count - trimmed_from_each_end]
+  quantiles = histogram.quantiles()
+  trimmed = histogram.newest_share().clamp(quantile_count / 32, quantile_count / 2 - 1)
+  kept = quantiles[trimmed..quantile_count - trimmed]
   u64(kept.sum(nanos => i128(nanos)) / kept.size)
 }
