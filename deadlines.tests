@@ -276,6 +276,28 @@ test "chances in a queue of mixed sizes are within 500 of the exact ones" {
   }
 }
 
+test "a few long seeks add up as independent times do, wherever they stand" {
+  (long_seeks, due_micros, exact) = each(
+    ([80, 190][..], 34_900, 2500),
+    ([1243, 1317][..], 147_600, 2500),
+    ([173, 2890, 3890][..], 396_800, 8750),
+    ([173, 2890, 3890][..], 414_800, 1250),
+  )
+  var predictor = Predictor()
+  predictor.record_times([100_000; 16])
+  for index in 0..2000 {
+    service_nanos = if index % 2 == 0 { 2 * millisecond } else { 10 * millisecond }
+    predictor.record(Completion { bytes: 4096, seek_sectors: 1_000_000, service_nanos })
+  }
+
+  last = long_seeks[long_seeks.size - 1]
+  var queue = List.filled(last + 1, sized(4096, u64.max_value()))
+  for position in long_seeks { queue[position].seek_sectors = 1_000_000 }
+  queue[last].deadline = u64(due_micros) * 1000
+  (position, chance) = predictor.ranked(queue)[0]
+  expect position == last and (chance - exact).abs() <= 500
+}
+
 fn sized(bytes: u64, deadline: u64) -> Command { Command { bytes, seek_sectors: 0, deadline } }
 
 // Returns the ranking as a position, a chance and whether that's a guess.
