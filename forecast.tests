@@ -54,3 +54,40 @@ test "chances along a queue are within 500 of the exact ones" {
     }
   }
 }
+
+// One bit for each scenario.
+type ScenarioSet = [u64; scenario_count / 64]
+
+// For each position in a queue, returns the scenarios in which its command was slow, as half of its
+// quantiles are. A slow command takes a power of two of its own, so one play shows 64 positions.
+fn slow_scenarios(depth: Int) -> List<ScenarioSet> {
+  var sets: List<ScenarioSet> = List.filled(depth, [0; scenario_count / 64])
+  for first in 0..depth by 64 {
+    var forecast = Forecast(0)
+    for position in 0..depth {
+      slow = if first <= position < first + 64 { u64(1) << (position - first) } else { 0 }
+      forecast.serve(two_speeds(0, slow, 512), position)
+    }
+
+    for position in first..min(first + 64, depth) {
+      for scenario, finish in forecast.finish_times {
+        sets[position][scenario / 64] |= ((finish >> (position - first)) & 1) << (scenario % 64)
+      }
+    }
+  }
+
+  sets
+}
+
+test "any two of 2,000 commands are both slow about a quarter of the time" {
+  set_time_limit(120s)
+  sets = slow_scenarios(2000)
+  for later, set in sets {
+    for earlier in 0..later {
+      var both = 0
+      for index, bits in set { both += (bits & sets[earlier][index]).count_ones() }
+
+      expect (both * certain / scenario_count - 2500).abs() <= 500
+    }
+  }
+}
