@@ -27,25 +27,28 @@ pub fn rounding_at(position: Size) -> Rounding {
   if position == 0 { to_nearest } else { u16.wrap(random_bits(position)) }
 }
 
-// Adds the command at `position` in the queue, which takes one of its quantiles in each scenario.
+// Adds the command at `position` in the queue. The finish times so far are shuffled, and then each
+// scenario takes one of the command's quantiles.
+//
+// Shuffling the quantiles instead would make two positions that got the same deal slow in the same
+// scenarios. This way, any two commands have all the shuffles between them to set them apart.
 pub fn Forecast.serve(edit self, quantiles: Quantiles, position: Size) {
   claim every scenario in 0..scenario_count {
-    any nanos in quantiles {
-      @finish_times[scenario] == min(old @finish_times[scenario] + nanos, u64.max_value())
+    any start in old @finish_times {
+      @finish_times[scenario] == min(start + quantiles[scenario], u64.max_value())
     }
   }
 
   claim every scenario in 0..scenario_count {
-    nanos = quantiles[Deal.at(position).index_for(scenario)]
-    @finish_times[scenario] == min(old @finish_times[scenario] + nanos, u64.max_value())
+    start = (old @finish_times)[Deal.at(position).index_for(scenario)]
+    @finish_times[scenario] == min(start + quantiles[scenario], u64.max_value())
   }
 
   deal = Deal.at(position)
+  starts = @finish_times
   for scenario in 0..scenario_count {
-    nanos = quantiles[deal.index_for(scenario)]
-
     // A time past the clock's end misses every deadline but the very last, which means "never".
-    @finish_times[scenario] = @finish_times[scenario].saturating_add(nanos)
+    @finish_times[scenario] = starts[deal.index_for(scenario)].saturating_add(quantiles[scenario])
   }
 }
 
@@ -71,17 +74,17 @@ pub spec fn Forecast.late_count(self, deadline: u64) -> Int {
   @finish_times.count(finish => finish > deadline)
 }
 
-// Which quantile a command takes in each scenario. An odd stride visits every quantile once.
-data Deal { offset: QuantileIndex, stride: QuantileIndex } where stride % 2 == 1
+// Which finish time each scenario goes on from. An odd stride visits every one of them once.
+data Deal { offset: ScenarioIndex, stride: ScenarioIndex } where stride % 2 == 1
 
-// Each position has a deal of its own, as if the commands' times were independent.
+// The deal changes with the position, since one that's repeated would come back to where it began.
 fn Deal.at(position: Size) -> Deal {
   bits = random_bits(position)
-  Deal { offset: u16((bits >> 44) % quantile_count), stride: u16(bits >> 54) | 1 }
+  Deal { offset: u16((bits >> 44) % scenario_count), stride: u16(bits >> 54) | 1 }
 }
 
-fn Deal.index_for(self, scenario: Scenario) -> QuantileIndex {
-  shuffled.indexes[(Int(@offset) + scenario * @stride) % quantile_count]
+fn Deal.index_for(self, scenario: Scenario) -> ScenarioIndex {
+  shuffled.indexes[(Int(@offset) + scenario * @stride) % scenario_count]
 }
 
 // These have to look independent from one position to the next. A multiplicative hash spreads them
@@ -91,16 +94,16 @@ fn random_bits(position: Size) -> u64 {
   rng.next()
 }
 
-type QuantileIndex = u16 where it < quantile_count
+type ScenarioIndex = u16 where it < scenario_count
 
-type Shuffle { indexes: [QuantileIndex; quantile_count] }
+type Shuffle { indexes: [ScenarioIndex; scenario_count] }
   claim @indexes.all_distinct(index => index)
 
 const shuffled = shuffle_indexes()
 
 fn shuffle_indexes() -> Shuffle {
-  var indexes: [QuantileIndex; quantile_count] = [0; quantile_count], rng = random.new(1)
-  for index in 0..quantile_count { indexes[index] = u16(index) }
+  var indexes: [ScenarioIndex; scenario_count] = [0; scenario_count], rng = random.new(1)
+  for index in 0..scenario_count { indexes[index] = u16(index) }
   rng.shuffle(edit indexes)
   Shuffle { indexes }
 }
