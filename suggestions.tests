@@ -422,3 +422,11 @@ test "one stall in a young bucket doesn't make its commands look hopeless, but i
   expect suggestion.original_cost == 60_000 and suggestion.cost > 11_000
   if count == 16 { expect suggestion.cost == 13_125 }
 }
+
+test "overdue reads that zigzag between two streams are served a stream at a time" {
+  queue = List.filled_by(32, at => read_at(u64(at % 2) * far + 8 * u64(at / 2), 0))
+  suggestion = two_speeds().suggest(queue, now: 1000 * millisecond, head: 0)
+  expect suggestion.costs() == (320_000, 320_000)
+  expect suggestion.seeks().count(seek => seek > 1000) == 1
+  expect two_speeds().suggest(queue[..5], 1000 * millisecond, 0).order() == [0, 1, 2, 3, 4]
+}
