@@ -430,3 +430,38 @@ test "overdue reads that zigzag between two streams are served a stream at a tim
   expect suggestion.seeks().count(seek => seek > 1000) == 1
   expect two_speeds().suggest(queue[..5], 1000 * millisecond, 0).order() == [0, 1, 2, 3, 4]
 }
+
+// How long an order of crowded commands takes on `two_speeds`.
+fn milliseconds_for(queue: [Request], order: [Size], head: u64) -> Int {
+  seeks_of(queue, order, head).sum(seek => if seek > 1000 { 10 } else { 1 })
+}
+
+test "of orders that cost the same, over five commands get the one that finishes sooner" (
+  first_commands: [Crowded; 6],
+  more_commands: List<Crowded>,
+  urgent_position: u8,
+  head: u8,
+) {
+  predictor = two_speeds()
+  now = each(u64(0), 20, 50) * millisecond
+  requests = (first_commands[..] + more_commands).map(command => command.request())
+  queue = with_urgent(requests, [urgent_position])
+  suggestion = predictor.suggest(queue, now, head)
+  time = milliseconds_for(queue, suggestion.order(), head)
+
+  start = Lineup.urgent_first(queue).order
+  plain = start + positions_of(queue).filter(position => not start.has(position))
+  for other in [
+    plain,
+    order_model.soonest_due_first(queue, start),
+    order_model.shortest_seek_first(queue, start, head),
+  ] {
+    expect (suggestion.cost, time)
+      <= (total(predictor.ranked_as(queue, other, now, head)), milliseconds_for(queue, other, head))
+  }
+
+  // The plain order is never replaced for nothing.
+  expect suggestion.order() == plain
+    or suggestion.cost < total(predictor.ranked_as(queue, plain, now, head))
+    or time < milliseconds_for(queue, plain, head)
+}
