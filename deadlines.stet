@@ -18,6 +18,7 @@ import ./lineup {
   Lineup, Order, has_urgent_first, is_allowed, is_rising, start_of, urgent_start_is_earliest,
 }
 import ./orders { are_in_order, comes_before, finishes }
+import ./outlooks { Outlook, QueueNanos, best_outlook }
 import ./requests { Queue, Request, SuggestError, max_queue_size, seek_after }
 import ./typical_times { TypicalTimes }
 
@@ -148,7 +149,7 @@ export fn Predictor.rank(self, queue: [Command], now: u64) -> List<Risk> fails N
 // Suggests an order in which to serve a queue, starting at `now` with the head at sector `head`. It
 // keeps commands that clash in their order, and exceeds nobody's patience. Within those rules,
 // urgent commands go as early as they can. The rest stay as they were, unless another order of them
-// costs less.
+// costs less. With over five commands, it may also cost the same and be expected to finish sooner.
 export fn Predictor.suggest(self, queue: [Request], now: u64, head: u64) -> Suggestion
     fails SuggestError {
   claim terminates
@@ -170,13 +171,14 @@ export fn Predictor.suggest(self, queue: [Request], now: u64, head: u64) -> Sugg
 
   claim if succeeds { has_urgent_first(queue, order_of(result.steps)) }
   claim if succeeds {
-    @is_plain_or_cheaper(order_of(result.steps), queue, now, head)
+    @is_plain_or_better(order_of(result.steps), queue, now, head)
   }
 
   // With nothing urgent, the plain order is the queue's own.
   claim if succeeds and not queue.any(request => request.is_urgent) {
     result.cost < result.original_cost
-      or (result.cost == result.original_cost and order_of(result.steps) == own_order(queue))
+      or (result.cost == result.original_cost
+        and (queue.size > 5 or order_of(result.steps) == own_order(queue)))
   }
 
   claim if succeeds and queue.size <= 5 {

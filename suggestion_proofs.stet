@@ -63,6 +63,20 @@ spec fn Predictor.are_steps_of(
   }
 }
 
+// They're the steps of an allowed order with this start, and add up to its cost.
+spec fn Predictor.are_costed_steps(
+  self,
+  steps: [Step],
+  queue: Queue,
+  start: Lineup,
+  now: u64,
+) -> Bool {
+  order = order_of(steps)
+  finishes(order, queue.requests, start.order)
+    and @are_steps_of(steps, order, queue.requests, now, queue.head)
+    and cost_of(steps) == @cost_in(order, queue.requests, now, queue.head)
+}
+
 // Its seeks, chances, costs and marks are those of ranking the two orders.
 spec fn Predictor.is_account_of(
   self,
@@ -88,7 +102,7 @@ spec fn plain_after(start: [Size], queue: [Request]) -> [Size] {
   start + own_order(queue).filter(position => not start.has(position))
 }
 
-spec fn Predictor.is_plain_or_cheaper(
+spec fn Predictor.is_plain_or_better(
   self,
   order: [Size],
   queue: [Request],
@@ -96,7 +110,9 @@ spec fn Predictor.is_plain_or_cheaper(
   head: u64,
 ) -> Bool {
   plain = plain_after(start_of(queue, order), queue)
-  order == plain or @cost_in(order, queue, now, head) < @cost_in(plain, queue, now, head)
+  cost = @cost_in(order, queue, now, head)
+  plain_cost = @cost_in(plain, queue, now, head)
+  order == plain or cost < plain_cost or (queue.size > 5 and cost == plain_cost)
 }
 
 // Every other allowed order that begins the same way costs more, or the same with a higher position

@@ -33,7 +33,7 @@ fn Predictor.suggestion_for(self, queue: Queue, now: u64) -> Suggestion fails No
   claim if succeeds { @is_account_of(result, requests, now, head) }
   claim if succeeds { has_urgent_first(requests, order_of(result.steps)) }
   claim if succeeds {
-    @is_plain_or_cheaper(order_of(result.steps), requests, now, head)
+    @is_plain_or_better(order_of(result.steps), requests, now, head)
   }
 
   claim if succeeds and requests.size <= 5 {
@@ -53,7 +53,11 @@ fn Predictor.suggestion_for(self, queue: Queue, now: u64) -> Suggestion fails No
 
   // If nothing has moved, there's no need to cost the same order again.
   plain = if plain_order == given { copy original } else { @steps_for(queue, plain_order, now) }
-  best = @improve_on(plain, queue, start, now)
+  best = if queue.requests.size <= max_size_to_try_all {
+    @cheapest_of_all(plain, queue, start, now)
+  } else {
+    @best_of_several(plain, queue, start, now)
+  }
 
   proof urgent_start_is_earliest(requests, start.order, order_of(best))
   proof rising_rest_is_plain(requests, start.order, plain_order)
@@ -65,38 +69,38 @@ fn Predictor.suggestion_for(self, queue: Queue, now: u64) -> Suggestion fails No
   }
 }
 
-// Returns the plain order's steps, unless those of a candidate with the same start cost less.
-fn Predictor.improve_on(self, plain: [Step], queue: Queue, start: Lineup, now: u64) -> List<Step>
-    fails NoHistory {
+// Five commands have at most 120 orders, which are few enough to try them all.
+const max_size_to_try_all = 5
+
+// Returns the plain order's steps, unless those of another with the same start cost less.
+fn Predictor.cheapest_of_all(
+  self,
+  plain: [Step],
+  queue: Queue,
+  start: Lineup,
+  now: u64,
+) -> List<Step> fails NoHistory {
   spec requests = queue.requests
   spec head = queue.head
 
   proved require requests.is_empty() or @estimates.has_history()
-  proved require start.queue == requests and finishes(order_of(plain), requests, start.order)
-  proved require is_rising(order_of(plain)[start.order.size..])
-  proved require @are_steps_of(plain, order_of(plain), requests, now, head)
-  proved require cost_of(plain) == @cost_in(order_of(plain), requests, now, head)
-  claim succeeds and finishes(order_of(result), requests, start.order)
-  claim succeeds and @are_steps_of(result, order_of(result), requests, now, head)
-  claim succeeds and cost_of(result) == @cost_in(order_of(result), requests, now, head)
+  proved require start.queue == requests and is_rising(order_of(plain)[start.order.size..])
+  proved require @are_costed_steps(plain, queue, start, now)
+  claim succeeds and @are_costed_steps(result, queue, start, now)
   claim succeeds and (cost_of(result) < cost_of(plain) or result == plain)
   claim succeeds and @is_within_simple_orders(cost_of(result), queue, start, now)
-  claim if succeeds and requests.size <= 5 {
-    @is_cheapest(order_of(result), start.order, requests, now, head)
-  }
+  claim succeeds and @is_cheapest(order_of(result), start.order, requests, now, head)
 
   var best = copy plain
-  candidates = @candidates(queue, start, now)
+  candidates = orders.all_that_finish(start)
   for index, order in candidates {
     invariant every tried in candidates[..index] {
       cost_of(best) <= @cost_in(tried, requests, now, head)
     }
 
-    invariant if requests.size <= 5 {
-      best == plain or any found in 0..index {
-        candidates[found] == order_of(best) and every tried in candidates[..found] {
-          cost_of(best) < @cost_in(tried, requests, now, head)
-        }
+    invariant best == plain or any found in 0..index {
+      candidates[found] == order_of(best) and every tried in candidates[..found] {
+        cost_of(best) < @cost_in(tried, requests, now, head)
       }
     }
 
@@ -115,29 +119,46 @@ fn Predictor.improve_on(self, plain: [Step], queue: Queue, start: Lineup, now: u
   best
 }
 
-// Five commands have at most 120 orders, which are few enough to try them all.
-const max_size_to_try_all = 5
-
 // Which balance is best depends on how overloaded the queue is, so several are tried.
 const thrifts: [u16; 6] = [2, 4, 8, 16, 64, 256]
 
-fn Predictor.candidates(self, queue: Queue, start: Lineup, now: u64) -> List<Order> {
-  proved require queue.requests.is_empty() or @estimates.has_history()
-  proved require start.queue == queue.requests
-  claim every order in result { finishes(order, queue.requests, start.order) }
-  claim if orders.soonest_due_first(queue, start) returns simple { result.has(simple) }
-  claim if orders.shortest_seek_first(queue, start) returns simple { result.has(simple) }
-  claim if queue.requests.size <= 5 {
-    are_in_order(result) and every order: Order {
-      if finishes(order, queue.requests, start.order) { result.has(order) }
-    }
-  }
+// Returns the steps of an order that costs no more than the plain one or either simple one. Among
+// those, it weighs their costs against how long they should take. A tie goes to the plain order.
+fn Predictor.best_of_several(
+  self,
+  plain: [Step],
+  queue: Queue,
+  start: Lineup,
+  now: u64,
+) -> List<Step> fails NoHistory {
+  proved require @estimates.has_history() and start.queue == queue.requests
+  proved require @are_costed_steps(plain, queue, start, now)
+  claim succeeds and @are_costed_steps(result, queue, start, now)
+  claim succeeds and cost_of(result) <= cost_of(plain)
+  claim succeeds and @is_within_simple_orders(cost_of(result), queue, start, now)
 
-  if queue.requests.size <= max_size_to_try_all { return orders.all_that_finish(start) }
+  by_deadline = @steps_for(queue, orders.soonest_due_first(queue, start), now)
+  by_seek = @steps_for(queue, orders.shortest_seek_first(queue, start), now)
+  highest_cost = min(cost_of(plain), min(cost_of(by_deadline), cost_of(by_seek)))
 
   var times = TypicalTimes(@estimates)
-  balanced = thrifts.map(thrift => orders.balanced(queue, start, now, edit times, thrift))
-  [orders.soonest_due_first(queue, start), orders.shortest_seek_first(queue, start)] + balanced
+  var candidates: List<List<Step>> = [copy plain, by_deadline, by_seek]
+  for thrift in thrifts {
+    order = orders.balanced(queue, start, now, edit times, thrift)
+    candidates.push(@steps_for(queue, order, now))
+  }
+
+  outlooks =
+    candidates.map(steps => Outlook { cost: cost_of(steps), nanos: duration_of(steps, edit times) })
+
+  overdue_count = queue.requests.count(request => request.deadline < now)
+  candidates[best_outlook(outlooks, highest_cost, overdue_count)]
+}
+
+fn duration_of(steps: [Step], edit times: TypicalTimes) -> QueueNanos {
+  proved require steps.size <= max_queue_size
+
+  steps.sum(step => i128(times.nanos_for(Bucket.of(step.request.bytes, step.seek_sectors))))
 }
 
 fn Predictor.steps_for(self, queue: Queue, order: [Size], now: u64) -> List<Step> fails NoHistory {

@@ -167,7 +167,9 @@ fn Predictor.expect_a_sound_suggestion(self, queue: [Request], now: u64, head: u
   start = Lineup.urgent_first(queue).order
   plain = start + positions_of(queue).filter(position => not start.has(position))
   expect order_model.start_of(queue, order) == start
-  expect suggestion.cost < total(@ranked_as(queue, plain, now, head)) or order == plain
+  plain_cost = total(@ranked_as(queue, plain, now, head))
+  expect suggestion.cost <= plain_cost
+  if queue.size <= 5 { expect suggestion.cost < plain_cost or order == plain }
 
   for simple in [
     order_model.soonest_due_first(queue, start),
