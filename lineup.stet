@@ -12,9 +12,9 @@ pub type Lineup {
   // The commands that have gone so far.
   pub readonly order: Order,
   // The others, in the queue's order.
-  waiting: List<Size>,
+  pub readonly waiting: List<Size>,
   // For each position, how many commands from behind it have gone.
-  overtaken: List<Size>,
+  pub readonly overtaken: List<Size>,
   // For each position, how many commands ahead of it clash with it and are still waiting.
   blockers: List<Size>,
 }

@@ -83,6 +83,20 @@ fn always_least(queue: [Request], start: [Size], measure: fn([Size], Size) -> u6
   gone
 }
 
+// Adds the commands one at a time, and tries every place for each. A tie goes to the later place.
+pub fn least_detours(queue: [Request], start: [Size], time_of: fn([Size]) -> u64) -> List<Size> {
+  var order = copy start
+  for position in positions_of(queue).filter(each => not start.has(each)) {
+    behind = positions_of(queue).filter(each => each > position and not start.has(each))
+    places = positions_of(queue)[start.size..=order.size].reversed()
+    tries = places.map(place => order[..place] + [position] + order[place..])
+    allowed = tries.filter(longer => is_allowed(queue, longer + behind))
+    order = allowed.min_by(longer => time_of(longer)) else panic("it may always go last")
+  }
+
+  order
+}
+
 // The places that an order gives the urgent commands, taken in the queue's order.
 fn urgent_places(queue: [Request], order: [Size]) -> List<Size> {
   positions_of(queue).filter(at => queue[at].is_urgent).filter_map(at => order.find(at))

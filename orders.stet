@@ -177,6 +177,60 @@ pub fn balanced(
   lineup.order
 }
 
+// Looks for a quick order, whatever the deadlines. Always taking the nearest command wastes seeks
+// when patience is short, since the head is soon called back for one that it left behind.
+pub fn least_detours(queue: Queue, start: Lineup, edit times: TypicalTimes) -> Order {
+  proved require start.queue == queue.requests
+  claim finishes(result, queue.requests, start.order)
+
+  var places: List<Size> = List.filled(queue.requests.size, 0)
+  for place, position in plan_by_detours(queue, start, edit times) { places[position] = place }
+
+  // The plan keeps the rules, but it's the lineup that's proved to.
+  var lineup = copy start
+  while lineup.choices().min_by(position => places[position]) is some(next) {
+    decreases queue.requests.size - lineup.order.size
+
+    lineup.add(next)
+  }
+
+  proof whole_lineups_are_allowed(queue.requests, lineup.order)
+  lineup.order
+}
+
+// Takes the waiting commands in the queue's order, and puts each where it adds the least time,
+// ahead of only those that it may pass. A tie goes to the later place.
+fn plan_by_detours(queue: Queue, start: Lineup, edit times: TypicalTimes) -> Order {
+  proved require start.queue == queue.requests
+  claim every position in result { position < queue.requests.size }
+
+  var plan = copy start.order, overtaken = copy start.overtaken
+  for position in start.waiting {
+    request = queue.requests[position]
+    end = queue.head_after([position])
+    var best_place = plan.size
+    var least_added = i128(typical_nanos(request, queue.head_after(plan), edit times))
+    for place in reverse start.order.size..plan.size {
+      passed = queue.requests[plan[place]]
+      if overtaken[plan[place]] >= passed.patience or passed.clashes_with(request) { break }
+
+      head = queue.head_after(plan[..place])
+      added = i128(typical_nanos(request, head, edit times))
+        + typical_nanos(passed, end, edit times)
+        - typical_nanos(passed, head, edit times)
+      if added < least_added {
+        best_place = place
+        least_added = added
+      }
+    }
+
+    for passed in plan[best_place..] { overtaken[passed] += 1 }
+    plan.insert(best_place, position)
+  }
+
+  plan
+}
+
 fn typical_nanos(request: Request, head: u64, edit times: TypicalTimes) -> u64 {
   times.nanos_for(Bucket.of(request.bytes, request.seek_from(head)))
 }

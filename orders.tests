@@ -1,3 +1,4 @@
+import ./estimates { Estimates }
 import ./order_model { Crowded, with_urgent }
 
 test "the two simple orders are the model's" (commands: List<Crowded>, urgent: Size, head: u8) {
@@ -8,4 +9,27 @@ test "the two simple orders are the model's" (commands: List<Crowded>, urgent: S
   expect soonest_due_first(queue, start) == order_model.soonest_due_first(requests, start.order)
   expect shortest_seek_first(queue, start)
     == order_model.shortest_seek_first(requests, start.order, head)
+}
+
+// No two of these buckets take the same time.
+fn seek_estimates() -> Estimates {
+  var estimates = Estimates()
+  for seek in [u64(0), 1, 4, 16, 1_000_000] { estimates.record(Bucket.of(4096, seek), 10 + seek) }
+  estimates
+}
+
+test "the order with the least detours is the model's" (
+  commands: [Crowded; 8],
+  urgent: u8,
+  head: u8,
+) {
+  requests = with_urgent(commands.map(command => command.request()), [Int(urgent) % 16])
+  start = Lineup.urgent_first(requests)
+  estimates = seek_estimates()
+  var times = TypicalTimes(estimates)
+  expected = order_model.least_detours(requests, start.order, order => {
+    order_model.seeks_of(requests, order, head).sum(seek => times.nanos_for(Bucket.of(4096, seek)))
+  })
+
+  expect least_detours(Queue(requests, head), start, edit times) == expected
 }

@@ -148,6 +148,8 @@ fn Predictor.best_of_several(
     candidates.push(@steps_for(queue, order, now))
   }
 
+  candidates.push(@steps_for(queue, orders.least_detours(queue, start, edit times), now))
+
   outlooks =
     candidates.map(steps => Outlook { cost: cost_of(steps), nanos: duration_of(steps, edit times) })
 
