@@ -89,7 +89,7 @@ pub proof fn waiting_is_never_safer(predictor: Predictor, queue: [Command], now:
             >= predictor.risk_of(queue, ahead, now).chance
       }
     } by {
-      finishes_only_grow(predictor, queue, ahead + 1, behind + 1, now)
+      late_counts_only_grow(predictor, queue, ahead + 1, behind + 1, now, queue[ahead].deadline)
       forecast.less_slack_has_no_lower_chance(
         predictor.forecast_of(queue, ahead + 1, now),
         queue[ahead].deadline,
@@ -221,18 +221,24 @@ proof fn risk_is_within_bounds(predictor: Predictor, queue: [Command], position:
   }
 }
 
-proof fn finishes_only_grow(
+proof fn late_counts_only_grow(
   predictor: Predictor,
   queue: [Command],
   fewer: Size,
   more: Size,
   now: u64,
+  deadline: u64,
 ) {
   require predictor.estimates.has_history(), fewer <= more <= queue.size
 
-  claim every scenario, finish in predictor.forecast_of(queue, fewer, now).finish_times {
-    finish <= predictor.forecast_of(queue, more, now).finish_times[scenario]
-  }
+  claim predictor.forecast_of(queue, fewer, now).late_count(deadline)
+    <= predictor.forecast_of(queue, more, now).late_count(deadline)
 
-  if fewer < more { finishes_only_grow(predictor, queue, fewer, more - 1, now) }
+  if fewer < more {
+    spec last = more - 1
+    spec quantiles = predictor.histogram_for(queue[last]).quantiles(rounding_at(last))
+    spec before = predictor.forecast_of(queue, last, now)
+    late_counts_only_grow(predictor, queue, fewer, last, now, deadline)
+    forecast.late_scenarios_stay_late(before, quantiles, last, deadline)
+  }
 }

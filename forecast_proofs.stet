@@ -1,4 +1,5 @@
-// Proves that the scenarios give each of a command's quantiles the same say in its chance.
+// Proves that the scenarios give each of a command's quantiles the same say in its chance, and that
+// shuffling them loses none.
 
 part of forecast
 
@@ -14,10 +15,25 @@ pub proof fn less_slack_has_no_lower_chance(
   second: Forecast,
   second_deadline: u64,
 ) {
-  require every scenario, finish in first.finish_times { finish <= second.finish_times[scenario] }
+  require first.late_count(first_deadline) <= second.late_count(first_deadline)
 
   claim if second_deadline <= first_deadline {
     second.miss_chance(second_deadline) >= first.miss_chance(first_deadline)
+  }
+}
+
+pub proof fn late_scenarios_stay_late(
+  before: Forecast,
+  quantiles: Quantiles,
+  position: Size,
+  deadline: u64,
+) {
+  claim before.served(quantiles, position).late_count(deadline) >= before.late_count(deadline)
+
+  spec starts = Deal.at(position).dealt(before.finish_times)
+  deals_each_once(Deal.at(position), before.finish_times, deadline)
+  prove every scenario in 0..scenario_count {
+    starts[scenario] <= before.served(quantiles, position).finish_times[scenario]
   }
 }
 
@@ -36,10 +52,8 @@ pub proof fn long_quantiles_are_late(
   claim before.served(quantiles, position).late_count(deadline)
     >= scenario_count - quantiles.count(nanos => nanos <= deadline - start)
 
-  spec times = Deal.at(position).times(quantiles)
-  deals_each_once(Deal.at(position), quantiles, deadline - start)
   prove every scenario in 0..scenario_count {
-    times[scenario] <= deadline - start
+    quantiles[scenario] <= deadline - start
       or before.served(quantiles, position).finish_times[scenario] > deadline
   }
 }
@@ -58,24 +72,21 @@ pub proof fn short_quantiles_are_on_time(
   claim before.served(quantiles, position).late_count(deadline)
     <= scenario_count - quantiles.count(nanos => nanos <= deadline - start)
 
-  spec times = Deal.at(position).times(quantiles)
-  deals_each_once(Deal.at(position), quantiles, deadline - start)
   prove every scenario in 0..scenario_count {
-    times[scenario] > deadline - start
+    quantiles[scenario] > deadline - start
       or before.served(quantiles, position).finish_times[scenario] <= deadline
   }
 }
 
-// The time that a command takes in each scenario.
-spec fn Deal.times(self, quantiles: Quantiles) -> [u64] {
-  range_list(0, scenario_count).map(scenario => quantiles[@index_for(scenario)])
+// The finish time that each scenario goes on from.
+spec fn Deal.dealt(self, times: [u64; scenario_count]) -> [u64] {
+  range_list(0, scenario_count).map(scenario => times[@index_for(scenario)])
 }
 
-proof fn deals_each_once(deal: Deal, quantiles: Quantiles, limit: Int) {
-  claim deal.times(quantiles).count(nanos => nanos <= limit)
-    == quantiles.count(nanos => nanos <= limit)
+proof fn deals_each_once(deal: Deal, times: [u64; scenario_count], limit: Int) {
+  claim deal.dealt(times).count(time => time > limit) == times.count(time => time > limit)
 
-  spec all = range_list(0, quantile_count)
+  spec all = range_list(0, scenario_count)
   spec indexes = all.map(scenario => Int(deal.index_for(scenario)))
   prove every a in 0..scenario_count {
     every b in 0..a { indexes[a] != indexes[b] }
@@ -84,11 +95,11 @@ proof fn deals_each_once(deal: Deal, quantiles: Quantiles, limit: Int) {
   }
 
   distinct_indexes_are_all(indexes)
-  permutation_map(indexes, all, index => quantiles.get(index) else 0)
-  prove indexes.map(index => quantiles.get(index) else 0) == deal.times(quantiles)
+  permutation_map(indexes, all, index => times.get(index) else 0)
+  prove indexes.map(index => times.get(index) else 0) == deal.dealt(times)
 
-  // So a deal only reorders the quantiles, which leaves any count of them as it was.
-  prove is_permutation(deal.times(quantiles), quantiles)
+  // So a deal only reorders the times, which leaves any count of them as it was.
+  prove is_permutation(deal.dealt(times), times)
 }
 
 proof fn indexes_differ(deal: Deal, a: Scenario, b: Scenario) {

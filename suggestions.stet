@@ -144,6 +144,8 @@ fn Predictor.best_of_several(
   var times = TypicalTimes(@estimates)
   var candidates: List<List<Step>> = [copy plain, by_deadline, by_seek]
   for thrift in thrifts {
+    invariant every steps in candidates { @are_costed_steps(steps, queue, start, now) }
+
     order = orders.balanced(queue, start, now, edit times, thrift)
     candidates.push(@steps_for(queue, order, now))
   }
