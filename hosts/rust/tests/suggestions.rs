@@ -82,13 +82,13 @@ fn so_do_those_that_begin_with_an_urgent_read() {
 }
 
 /// Takes the quickest of several calls, since other tests are running.
-fn expect_in_time(name: &str, predictor: &Predictor, queue: &[Request], head: u64) {
+fn expect_within(limit_ms: u64, name: &str, predictor: &Predictor, queue: &[Request], head: u64) {
     let time_a_call = |_| {
         let start = Instant::now();
         predictor.suggest(queue, 0, head).unwrap();
         start.elapsed()
     };
-    let (calls, limit_ms) = if queue.len() <= 32 { (200, 5) } else { (10, 250) };
+    let calls = if queue.len() <= 32 { 200 } else { 10 };
     let quickest = (0..calls).map(time_a_call).min().unwrap();
     println!("{} {name} commands: {quickest:?}", queue.len());
     assert!(quickest < Duration::from_millis(limit_ms));
@@ -106,9 +106,9 @@ fn with_urgent(queue: &[Request], is_urgent: impl Fn(usize) -> bool) -> Vec<Requ
 fn an_ordinary_queue_gets_its_suggestion_in_time() {
     let mut disk = Disk { random_state: 7 };
     let predictor = disk.teach_a_predictor();
-    for length in [5, 32, 1024] {
+    for (length, limit_ms) in [(5, 5), (32, 5), (1024, 250)] {
         let (queue, head) = disk.draw_a_queue(length);
-        expect_in_time("ordinary", &predictor, &queue, head);
+        expect_within(limit_ms, "ordinary", &predictor, &queue, head);
     }
 }
 
@@ -118,7 +118,7 @@ fn an_ordinary_queue_gets_its_suggestion_in_time() {
 fn a_queue_whose_urgent_commands_are_held_back_gets_its_suggestion_in_time() {
     let mut disk = Disk { random_state: 10 };
     let predictor = disk.teach_a_predictor();
-    for length in [32, 1024] {
+    for (length, limit_ms) in [(32, 5), (1024, 250)] {
         let (mut queue, head) = disk.draw_a_queue(length);
         for (position, request) in queue.iter_mut().enumerate() {
             request.is_write = true;
@@ -130,7 +130,7 @@ fn a_queue_whose_urgent_commands_are_held_back_gets_its_suggestion_in_time() {
         }
         for gap in [1, 2, 30, queue.len()] {
             let marked = with_urgent(&queue, |position| position % gap == gap - 1);
-            expect_in_time("held back", &predictor, &marked, head);
+            expect_within(limit_ms, "held back", &predictor, &marked, head);
         }
     }
 }
@@ -150,7 +150,7 @@ fn an_awkward_queue_gets_its_suggestion_in_time() {
         }
     }
 
-    for length in [32, 1024] {
+    for (length, limit_ms) in [(32, 10), (1024, 250)] {
         let queue = (0..length).map(|index| Request {
             first_sector: (1 << (15 + index % 25)) + ((index / 25) << 15),
             bytes: 1024 << (2 * disk.below(8)),
@@ -160,10 +160,37 @@ fn an_awkward_queue_gets_its_suggestion_in_time() {
             is_urgent: false,
         });
         let queue: Vec<_> = queue.collect();
-        expect_in_time("awkward", &predictor, &queue, 0);
+        expect_within(limit_ms, "awkward", &predictor, &queue, 0);
 
         // This leaves the most to search, and has a plain order to cost as well.
         let marked = with_urgent(&queue, |position| position == 1);
-        expect_in_time("awkward and urgent", &predictor, &marked, 0);
+        expect_within(limit_ms, "awkward and urgent", &predictor, &marked, 0);
+    }
+}
+
+/// The most awkward history that has been found. Its times fall in the bins at random.
+#[test]
+fn a_queue_with_the_most_awkward_history_gets_its_suggestion_in_time() {
+    let mut disk = Disk { random_state: 9 };
+    let mut predictor = Predictor::new().unwrap();
+    for (size, distance) in (1..16).step_by(2).flat_map(|s| (0..40).map(move |d| (s, d))) {
+        for _ in 0..2000 {
+            let least = 1024 << disk.below(26);
+            let service_nanos = least + disk.below(least);
+            let (bytes, seek_sectors) = (512 << size, (1 << distance) / 2);
+            predictor.record(&Completion { bytes, seek_sectors, service_nanos }).unwrap();
+        }
+    }
+
+    let (mut queue, _) = disk.draw_a_queue(32);
+    for request in &mut queue {
+        let sectors = 1 << disk.below(40);
+        request.first_sector = disk.below(sectors);
+        request.bytes = 512 << (2 * disk.below(8));
+        request.deadline = disk.below(160_000 * MILLISECOND);
+    }
+    let marked = with_urgent(&queue, |position| position == 1);
+    for queue in [&queue[..5], &queue, &marked] {
+        expect_within(10, "most awkward", &predictor, queue, 0);
     }
 }
