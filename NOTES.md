@@ -1,12 +1,7 @@
 # Notes
 
 ## Open questions
-- **What should an urgent command do when rule 13 keeps it from the front?** It may share a sector
-  with an earlier command when either is a write, or an earlier command may have no patience left.
-  The ticket on urgency mentions neither. For now rule 13 wins, and "as early as they can" is taken
-  to mean that the commands it has to wait for move up with it, in the queue's order. They do so in
-  the plain order too. So with an unrelated read, a write, and an urgent read of what's written, the
-  order is 1, 2, 0. Leaving the write where it was would give 0, 1, 2, and no hurry at all.
+None.
 
 ## Rules that must always hold
 1. A chance is a whole number from 0 to 10000.
@@ -31,9 +26,14 @@
     another write. Urgency makes no exception.
 14. A suggested order never costs more than the plain order, and its chances are those that ranking
     it gives. The plain order is the caller's own, with the urgent commands moved up by rule 15.
-15. Urgent commands go as early as rule 13 lets them, in the queue's order.
+15. Urgent commands go as early as rule 13 lets them, in the queue's order. So shared sectors,
+    flushes and patience win over urgency. The commands that an urgent one must wait for move up
+    with it, in the queue's order, in the plain order too.
 16. Once a bucket has 16 completions, a single stall among them, however long, doesn't make its
     commands look hopeless when an order is chosen. Chances and costs still count it.
+17. A suggestion never costs more than going on from the urgent commands by the soonest due, or by
+    the shortest seek. With over 5 commands, of the orders tried that cost the same, it's the one
+    that should finish soonest.
 
 ## Other rules
 - A command that finishes exactly at its deadline has met it.
@@ -50,9 +50,10 @@
   They're marked as guesses, by the rule in README.md, and are otherwise left as they are.
 - Where a bucket has hundreds of times in a mixed order, evenly spread over 100 ns or more between
   2 µs and 60 s, a lone command's chance is within 1000 of the weighted share that would be late.
+  That's so for nearly all such histories, but not for every one.
 - Times that only rise, or only fall, aren't "evenly spread". By weight they're bunched at the
   newest end, so they're one of the other shapes, and a lone command's chance can be over 1000 off.
-- Along a queue, spreads add up as independent times do, with no bias.
+- Commands' times add up as independent ones do, wherever they stand in a queue, with no bias.
 - A spread fades as the weights do: an old completion adds to the variance only what it still
   weighs. So once a time stops varying, it takes a few thousand completions to be exact again.
 - Times under 1088 ns are spread no further than a sixteenth of their mean to each side, and those
@@ -66,3 +67,9 @@
   file blocks the thread that polls it.
 - Orders for over 5 commands are steered by each bucket's typical time. That's its mean without its
   fastest and slowest 32nd, or without the newest completion's share at each end if that's more.
+  How soon an order should finish is the sum of those times.
+- A command is overdue if its deadline is before `now`. For each one in a queue of over 5, an order
+  that takes an eighth longer than the quickest one tried is treated as if it had one more miss.
+  That only steers the choice, and is never part of a cost.
+- The limit of 5 ms for a suggestion of up to 32 commands is for the simulated disk. The most
+  awkward history that has been found may take 10 ms.

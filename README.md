@@ -40,9 +40,9 @@ fn main() -> Result<(), Box<dyn std::error::Error>> {
   time: `4096 81920 6200000`. Blank lines and those that begin with `#` are skipped. Any other line
   fails the load, with its number.
 - **End every line with a newline.** A last line without one is taken to be cut off, and is left
-  out. Zero bytes at the very end, which a power cut can leave, are ignored, unless they make that
-  line longer than 1 MiB. After a crash, truncate the file to its last newline before you append to
-  it.
+  out, as is part of a byte-order mark with nothing after it. Zero bytes at the very end, which a
+  power cut can leave, are ignored, unless they make that line longer than 1 MiB. After a crash,
+  truncate the file to its last newline before you append to it.
 - **The queue** is in the order that the drive will serve it, one command at a time. `now` is when
   the first can start, on the deadlines' clock.
 - **`is_guess` says not to trust a chance.** It's true when the command's own bucket, or that of any
@@ -83,14 +83,14 @@ fn main() -> Result<(), Box<dyn std::error::Error>> {
   a seek like any other command, and leaves the head at its first sector. A read of size 0 is no
   flush.
 - **Patience** is the most commands from behind one that may go ahead of it. It counts within one
-  call, so if you ask again, first take off those that have already passed it. Otherwise a hopeless
-  command can still wait for ever.
+  call, so see "Asking again" below.
 - **An order's cost** is the sum of the chances that `rank` gives its commands, with that order's
   seeks. So 10000 is one expected miss. How late a command is doesn't count.
 - **Each step has the very chance and guess mark** that ranking the suggested order gives. The whole
   is a guess if any chance is, in that order or in yours.
-- **You get your own order back** unless the suggested one costs strictly less. If a command is
-  urgent, this rule and the next two change, as "Urgent commands" says below.
+- **You get your own order back** unless the suggested one costs strictly less, or has over 5
+  commands, costs the same and should finish sooner. If a command is urgent, this rule and the next
+  two change, as "Urgent commands" says below.
 - **Up to 5 commands** get the cheapest allowed order. A tie goes to the lower original position at
   the first place where the orders differ.
 - **At any length,** it costs no more than always taking the soonest due of the commands that may go
@@ -100,23 +100,60 @@ fn main() -> Result<(), Box<dyn std::error::Error>> {
   the first that would leave the head past the largest `u64`, or else `NoHistory`. An empty queue
   never fails: it costs 0, and isn't a guess.
 
-**A longer queue needn't get the best order.** It gets the cheapest of yours, the two simple ones,
-and six that weigh a command's service time against its time to spare, and put off any that would be
-late anyway. Those look only one command ahead. So they don't hurry a write for a read that's due
-soon and has to follow it, and they gain less when patience is short.
+**A longer queue needn't get the best order.** Ten are tried: yours, the two simple ones, one that
+puts each command where it's the least detour, and six that weigh a command's service time against
+its time to spare, and put off any that would be late anyway. Those six look only one command ahead.
+So they don't hurry a write for a read that's due soon and has to follow it, and they gain less when
+patience is short.
+
+**It gets the cheapest of the ten, unless a command is overdue.** A tie goes to the one that should
+finish sooner. Overdue commands show that the drive is behind, so the more there are, the more
+readily a cheaper order is passed over for a quicker one. That never costs more than yours or either
+simple one. How long an order should take is judged without each bucket's rarest times, so once a
+bucket has 16 completions, one stall doesn't make its commands look hopeless. Chances and costs
+still count the stall.
 
 **A cost is only as good as its chances,** and the next section says when those are too sure. A seek
 that has never been seen borrows another's times, so an order can look cheap for using it. The
 suggestion is then marked as a guess.
 
-These were measured on a simulated hard disk, and the last column on a history that uses every bin:
+These were measured for fixed queues with ample patience on a simulated hard disk, and the last
+column on the most awkward history found, which uses every bin:
 
 | Commands | Misses a queue | By the shortest seek | Time | Slowest time found |
 |-:|-:|-:|-:|-:|
-| 32 | 2.2 | 8 | 1 ms | 4 ms |
-| 1,024 | 3 | 230 | 80 ms | 160 ms |
+| 32 | 2.2 | 8 | 1 ms | 6 ms |
+| 1,024 | 3 | 230 | 80 ms | 180 ms |
 
-Five commands take longer than 32, at 1.5 to 4.3 ms, since all their orders are tried.
+Five commands take 1.5 to 6 ms, since all their orders are tried. Up to 32 should take under 5 ms on
+the simulated disk, but the most awkward history may take 10 ms.
+
+### Asking again
+
+While commands keep arriving, do this whenever the drive is free:
+
+1. Call `suggest` with all that are waiting, in order of arrival, and the present time and head.
+2. Serve just the first step.
+3. Take 1 off the patience of each command that it passed, which are those at lower positions.
+   Otherwise a hopeless command can wait for ever.
+4. `record` its completion.
+
+hosts/rust/tests/arrivals.rs does that on the simulated disk. A run has 3,000 reads that arrive at
+random times, each due 10 to 384 ms later, and asking takes no time. The other scheduler takes the
+shortest seek that patience allows. These are the means of 8 to 300 runs:
+
+| Mean time between arrivals | Patience | Misses a run | By the shortest seek |
+|-:|-:|-:|-:|
+| 12 ms | 8 | 85 | 165 |
+| 10 ms | 8 | 180 | 250 |
+| 9 ms | 8 | 470 | 680 |
+| 7 ms | 8 | 2,730 | 2,850 |
+| 9 ms | 1,000,000 | 160 | 305 |
+| 7 ms | 1,000,000 | 545 | 715 |
+
+**Suggestions stop helping when the drive can't keep up.** With a patience of 8, at a read every
+9 ms they're usually ahead, but not in every five runs. At one every 7 ms, nine reads in ten miss
+either way. A queue doesn't show what will arrive, so no gain is promised at other loads.
 
 ### Urgent commands
 
@@ -132,12 +169,13 @@ let suggestion = predictor.suggest(&queue, now, head)?;
 
 - **Urgent commands go as early as they can,** in the queue's order, whatever their deadlines and
   seeks. Any number may be urgent.
-- **An urgent command can still have to wait.** It never passes one that shares a sector with it if
-  either is a write, and never exceeds anyone's patience. The commands that it has to wait for move
-  up with it, in the queue's order, and no others do. So with an unrelated read, a write, and an
-  urgent read of what's written, the order is 1, 2, 0.
+- **An urgent command can still have to wait,** since shared sectors, flushes and patience all win
+  over urgency. The commands that it has to wait for move up with it, in the queue's order, and no
+  others do. So with an unrelated read, a write, and an urgent read of what's written, the order is
+  1, 2, 0. An urgent flush takes along every write ahead of it.
 - **The plain order** is yours with those commands moved up, and the rest left as they were. You get
-  it unless one that begins the same way, up to the last urgent command, costs strictly less.
+  it unless one that begins the same way, up to the last urgent command, costs strictly less, or has
+  over 5 commands, costs the same and should finish sooner.
 - **Up to 5 commands** get the cheapest allowed order that begins that way, with ties as above.
 - **At any length,** it costs no more than beginning that way and going on by the soonest due, or by
   the shortest seek.
@@ -157,7 +195,10 @@ their weighted mean and variance.
 
 `rank` plays the queue through in 1024 scenarios that are drawn from those histograms, and counts
 the ones in which each command is late. So chances come in steps of about 10, and behind the first
-command they can be a few hundred off the histograms' exact answer, at any depth. The same inputs
+command they can be a few hundred off the histograms' exact answer, at any depth. Commands' times
+add up as independent ones do, wherever they stand, so that's just the error of taking a sample. For
+two commands that are each slow half the time, the chance that both are is typically 80 off. It's at
+worst 420 off for any two positions under 2,000, and 500 for any under 65,536. The same inputs
 always give the same ranking.
 
 **A chance of 0 or 10000 isn't a promise about the drive.** Chances are too sure in two cases:
@@ -172,12 +213,13 @@ always give the same ranking.
 
 **Times within 6% of each other are always taken to be evenly spread.** For any other shape, a
 chance near the front of the queue is rough, and a rare slow time can fall outside the range and get
-0. That matters less further back, where only the mean and the variance count. These are the worst
-errors that were measured for a lone command:
+0. That matters less further back, where only the mean and the variance count. Evenly spread times
+are within 1000 for nearly all histories, but not for every one: up to about one in 7,500 is further
+off. These are the worst errors that were measured for a lone command:
 
 | Times that are close together | Off by |
 |-|-:|
-| Evenly spread, in a random order | 620 |
+| Evenly spread, in a random order | 1140 |
 | Shaped like a bell | 1000 |
 | Climbing steadily, over 900 completions | 2100 |
 | 5.0 and 5.2 ms by turns | 2900 |
@@ -242,7 +284,8 @@ Suggestions:
   ranking the order gives. Both costs, and the mark on the whole, follow from ranking it and yours.
 - Urgent commands stay in the queue's order, and no allowed order that keeps them so has any of them
   earlier. The commands that one has to wait for go ahead of it in the queue's order too.
-- You get the plain order or a cheaper one. With nothing urgent, the plain order is your own.
+- It never costs more than the plain order, and with up to 5 commands it's the plain order or a
+  cheaper one. With nothing urgent, the plain order is your own.
 - It costs no more than going on from the last urgent command by the soonest due, or by the shortest
   seek. With nothing urgent, those two start from the front.
 - With up to 5 commands, it's the cheapest allowed order that's the same up to the last urgent one.
@@ -256,20 +299,27 @@ The proofs assume that memory doesn't run out.
 
 - That the scenarios treat commands as independent, which is what makes a chance accurate behind the
   first command. Chances are within 500 of the exact ones along queues of 65,536 commands of one
-  bucket, for seven mixes of two times, and of 300 commands of three buckets. The scenarios are a
-  sample, so another history could be a little further off.
+  bucket, for seven mixes of two times, and of 300 commands of three buckets. So is the chance that
+  two commands are both slow, for every pair of positions under 2,000. The scenarios are a sample,
+  so another history could be a little further off.
 - That the histograms predict a drive. On a simulated hard disk with queues of 16, each tenth of the
   range is within 300 of the real miss rate. No real drive has been tried.
 - That a bin's range has its completions' weighted mean and variance. For hundreds of evenly spread
-  times in a mixed order, a lone command's chance is within 1000 of the weighted share that's late.
-  From 16 to 65,536 commands deep, it's within 500 of that for a sum of independent times.
+  times in a mixed order, a lone command's chance is nearly always within 1000 of the weighted share
+  that's late. From 16 to 65,536 commands deep, it's within 500 of that for a sum of independent
+  times.
 - That longer queues do clearly better than the simple orders. On the simulated disk, suggestions
   for 32, 128 and 1,024 reads really miss at most 60% as many deadlines as the shortest seek. So
   do those for 32 whose last is urgent, against serving it first and then taking the shortest seek.
-- That a suggestion takes under 5 ms for 32 commands and under 250 ms for 1,024, in the quickest of
-  several calls, and that it doesn't panic on extreme numbers.
-- Reading the file, even one that's cut off or ends in zeros, and that loading it is the same as
-  recording its lines.
+- That while reads keep arriving, suggestions miss no more deadlines than the shortest seek, over
+  five runs: every 12 or 10 ms with a patience of 8, and every 9 ms with one of 1,000,000.
+- That with over 5 commands, a tie in cost goes to the order that should finish sooner, and that one
+  stall among 16 or more completions doesn't change the times that steer an order.
+- That a suggestion for 32 commands takes under 5 ms on the simulated disk and 10 ms on the most
+  awkward history, and one for 1,024 under 250 ms, in the quickest of several calls. Also that it
+  doesn't panic on extreme numbers.
+- Reading the file, even one that's cut off at any byte or ends in zeros, and that loading it is the
+  same as recording its lines.
 - The calls from Rust. There `record` doesn't use Rust's allocator or grow the predictor, but the
   proof that it never allocates doesn't cover Stet's code around the call. A thread's first call of
   the library does allocate, so make one beforehand on a thread that mustn't.
