@@ -90,6 +90,8 @@ pub proof fn waiting_is_never_safer(predictor: Predictor, queue: [Command], now:
       }
     } by {
       late_counts_only_grow(predictor, queue, ahead + 1, behind + 1, now, queue[ahead].deadline)
+
+      // At least as many scenarios miss the first one's deadline, and this one's is no later.
       forecast.less_slack_has_no_lower_chance(
         predictor.forecast_of(queue, ahead + 1, now),
         queue[ahead].deadline,

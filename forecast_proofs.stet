@@ -51,11 +51,6 @@ pub proof fn long_quantiles_are_late(
 
   claim before.served(quantiles, position).late_count(deadline)
     >= scenario_count - quantiles.count(nanos => nanos <= deadline - start)
-
-  prove every scenario in 0..scenario_count {
-    quantiles[scenario] <= deadline - start
-      or before.served(quantiles, position).finish_times[scenario] > deadline
-  }
 }
 
 // If every scenario starts a command by `start`, then each quantile that's short enough from there
@@ -71,11 +66,6 @@ pub proof fn short_quantiles_are_on_time(
 
   claim before.served(quantiles, position).late_count(deadline)
     <= scenario_count - quantiles.count(nanos => nanos <= deadline - start)
-
-  prove every scenario in 0..scenario_count {
-    quantiles[scenario] > deadline - start
-      or before.served(quantiles, position).finish_times[scenario] <= deadline
-  }
 }
 
 // The finish time that each scenario goes on from.

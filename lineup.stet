@@ -84,6 +84,16 @@ pub fn Lineup.add(edit self, next: Size) {
   proof rising_has_it_once(@waiting, next)
   @order.push(next)
   @waiting.retain(position => position != next)
+
+  // Without this step, the loop's proof needs the longer search.
+  prove every each in @waiting {
+    count_blockers(@queue, @waiting, each)
+      == count_blockers(@queue, old @waiting, each)
+        - if next < each and @queue[next].clashes_with(@queue[each]) { 1 } else { 0 }
+  } by {
+    one_blocker_goes(@queue, old @waiting, next, each)
+  }
+
   for index, position in @waiting {
     invariant @overtaken.size == @queue.size and @blockers.size == @queue.size
     invariant every at, each in @waiting {
