@@ -97,6 +97,18 @@ spec fn Predictor.has_guess(self, order: [Size], queue: [Request], now: u64, hea
   @risks_in(order, queue, now, head).any(risk => risk.is_guess)
 }
 
+proof fn steps_show_any_guess(
+  predictor: Predictor,
+  steps: [Step],
+  queue: [Request],
+  now: u64,
+  head: u64,
+) {
+  require predictor.are_steps_of(steps, order_of(steps), queue, now, head)
+
+  claim steps.any(step => step.is_guess) == predictor.has_guess(order_of(steps), queue, now, head)
+}
+
 // The plain order has this start, and the rest as they were in the queue.
 spec fn plain_after(start: [Size], queue: [Request]) -> [Size] {
   start + own_order(queue).filter(position => not start.has(position))

@@ -61,6 +61,10 @@ fn Predictor.suggestion_for(self, queue: Queue, now: u64) -> Suggestion fails No
 
   proof urgent_start_is_earliest(requests, start.order, order_of(best))
   proof rising_rest_is_plain(requests, start.order, plain_order)
+
+  // Without these steps, the proof needs the longer search.
+  proof steps_show_any_guess(self, original, requests, now, head)
+  proof steps_show_any_guess(self, best, requests, now, head)
   Suggestion {
     cost: cost_of(best),
     original_cost: cost_of(original),
