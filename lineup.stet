@@ -90,8 +90,6 @@ pub fn Lineup.add(edit self, next: Size) {
     count_blockers(@queue, @waiting, each)
       == count_blockers(@queue, old @waiting, each)
         - if next < each and @queue[next].clashes_with(@queue[each]) { 1 } else { 0 }
-  } by {
-    one_blocker_goes(@queue, old @waiting, next, each)
   }
 
   for index, position in @waiting {

@@ -112,22 +112,6 @@ proof fn rising_has_it_once(positions: [Size], wanted: Size) {
   claim positions.count(each => each != wanted) == positions.size - 1
 }
 
-proof fn one_blocker_goes(queue: [Request], waiting: [Size], next: Size, position: Size) {
-  require is_rising(waiting), next < queue.size, position < queue.size
-
-  claim count_blockers(queue, waiting.filter(each => each != next), position)
-    == count_blockers(queue, waiting, position)
-      - if waiting.has(next) and next < position and queue[next].clashes_with(queue[position]) {
-        1
-      } else {
-        0
-      }
-
-  if not waiting.is_empty() {
-    one_blocker_goes(queue, waiting[..waiting.size - 1], next, position)
-  }
-}
-
 proof fn blocked_command_may_not_go(lineup: Lineup, position: Size) {
   require lineup.waiting.has(position)
 
