@@ -463,3 +463,13 @@ test "loading a long file loses no line where it yields"
   Fs.files["history"] = contents.into_bytes()
   expect Predictor.load("history") == recorded
 }
+
+test "a larger command gets the same times as the rest of its bucket, and is no guess" {
+  var predictor = Predictor()
+  for _ in 0..100 {
+    predictor.record(Completion { bytes: 516 << 10, seek_sectors: 0, service_nanos: 2_700_000 })
+  }
+
+  expect predictor.marked([sized(1 << 20, 3 * millisecond)]) == [(0, 0, false)]
+  expect predictor.marked([sized((1 << 20) + 1, 3 * millisecond)]) == [(0, 0, true)]
+}

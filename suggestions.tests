@@ -467,3 +467,45 @@ test "of orders that cost the same, over five commands get the one that finishes
     or suggestion.cost < total(predictor.ranked_as(queue, plain, now, head))
     or time < milliseconds_for(queue, plain, head)
 }
+
+// Of these six, the first is due at `first_deadline`, and the last is on time only if it goes first
+// at 100 ms.
+fn five_near_and_a_far_one(first_deadline: u64) -> List<Request> {
+  near = [read_at(8), read_at(16), read_at(24), read_at(32)][..]
+  [Request { ..read_at(0), deadline: first_deadline }] + near + [read_at(far, 110)]
+}
+
+test "a command that's due just now isn't overdue, so the cheapest order wins" {
+  now = 100 * millisecond
+  queue = five_near_and_a_far_one(first_deadline: now)
+  suggestion = two_speeds().suggest(queue, now, 0)
+  expect suggestion.order() == [5, 1, 2, 3, 4, 0] and suggestion.costs() == (20_000, 10_000)
+  expect milliseconds_for(queue, suggestion.order(), 0) == 24
+}
+
+test "with an overdue command, a cheaper order is passed over for a quicker one" {
+  now = 100 * millisecond
+  queue = five_near_and_a_far_one(first_deadline: now - 1)
+  suggestion = two_speeds().suggest(queue, now, 0)
+  expect suggestion.order() == [0, 1, 2, 3, 4, 5] and suggestion.costs() == (20_000, 20_000)
+  expect milliseconds_for(queue, suggestion.order(), 0) == 15
+}
+
+test "the order with the least detours can be the one that's suggested" {
+  sectors: List<u64> = [0, 2 * far, far, 2 * far + 8, 8, 16]
+  queue = sectors.map(sector => Request { ..read_at(sector), patience: 1 })
+  suggestion = two_speeds().suggest(queue, 0, 0)
+  expect suggestion.order() == [0, 1, 3, 2, 4, 5] and suggestion.costs() == (0, 0)
+  expect suggestion.seeks() == [0, 1_999_992, 0, 1_000_016, 1_000_000, 0]
+  expect milliseconds_for(queue, suggestion.order(), 0) == 33
+  expect milliseconds_for(queue, positions_of(queue), 0) == 42
+  expect milliseconds_for(queue, order_model.shortest_seek_first(queue, [], 0), 0) == 42
+}
+
+test "in a longer queue, writes move on each side of a flush, and never across it" {
+  flush = of_size_0(write_at(far + 16))
+  queue = [write_at(far), write_at(0), write_at(far + 8), flush, write_at(8), write_at(far + 16)]
+  suggestion = two_speeds().suggest(queue, 0, 0)
+  expect suggestion.order() == [1, 0, 2, 3, 5, 4] and suggestion.costs() == (0, 0)
+  expect suggestion.seeks() == [0, 999_992, 0, 0, 0, 1_000_016]
+}

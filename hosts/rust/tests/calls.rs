@@ -56,6 +56,20 @@ fn the_small_scheduler_shows_a_suggestion() {
     );
 }
 
+#[test]
+fn the_small_scheduler_says_why_it_cannot_start() {
+    for (arguments, code, message) in [
+        (&[][..], 2, "usage: scheduler HISTORY_FILE\n"),
+        (&["absent.txt"], 1, "there's no history file at absent.txt\n"),
+    ] {
+        let mut scheduler = std::process::Command::new(env!("CARGO_BIN_EXE_scheduler"));
+        let output = scheduler.args(arguments).output().unwrap();
+        assert_eq!(output.status.code(), Some(code));
+        assert_eq!(String::from_utf8(output.stderr).unwrap(), message);
+        assert!(output.stdout.is_empty());
+    }
+}
+
 /// This is the README's example.
 #[test]
 fn an_urgent_command_goes_first_and_keeps_its_mark() {
@@ -98,6 +112,17 @@ fn each_failure_to_suggest_is_told_apart() {
     ));
     assert!(matches!(suggest(&[0]), Err(Failed(SuggestError::NoHistory))));
     assert!(suggest(&[]).unwrap().steps.is_empty());
+
+    let message = |sectors: &[u64]| suggest(sectors).unwrap_err().to_string();
+    assert_eq!(message(&[0; 1025]), "the queue has over 1024 commands");
+    assert_eq!(message(&[0, u64::MAX]), "command 1 would leave the head past the last sector");
+    assert_eq!(message(&[0]), "no completions have been recorded yet");
+}
+
+#[test]
+fn a_ranking_with_no_history_says_so() {
+    let error = Predictor::new().unwrap().rank(&[command(u64::MAX)], 0).unwrap_err();
+    assert_eq!(error.to_string(), "no completions have been recorded yet");
 }
 
 #[test]
