@@ -5,25 +5,25 @@ part of deadlines
 
 // A command that would be late even if the drive were at its fastest gets 10000, and one that would
 // be on time even at its slowest gets 0.
-pub proof fn foregone_outcomes_are_certain(predictor: Predictor, queue: [Command], now: u64) {
-  claim if predictor.rank(queue, now) returns ranking {
+pub proof fn foregone_outcomes_are_certain(predictor: Predictor, commands: [Command], now: u64) {
+  claim if predictor.rank(commands, now) returns ranking {
     every risk in ranking {
-      soonest = predictor.soonest_finish(queue[..=risk.position], now)
-      latest = predictor.latest_finish(queue[..=risk.position], now)
+      soonest = predictor.soonest_finish(commands[..=risk.position], now)
+      latest = predictor.latest_finish(commands[..=risk.position], now)
       (if risk.deadline < min(soonest, u64.max_value()) { risk.chance == 10_000 })
         and (if risk.deadline >= latest { risk.chance == 0 })
     }
   }
 
   if predictor.estimates.has_history() {
-    prove every position in 0..queue.size {
-      risk = predictor.risk_of(queue, position, now)
-      soonest = predictor.soonest_finish(queue[..=position], now)
-      latest = predictor.latest_finish(queue[..=position], now)
+    prove every position in 0..commands.size {
+      risk = predictor.risk_of(commands, position, now)
+      soonest = predictor.soonest_finish(commands[..=position], now)
+      latest = predictor.latest_finish(commands[..=position], now)
       (if risk.deadline < min(soonest, u64.max_value()) { risk.chance == 10_000 })
         and (if risk.deadline >= latest { risk.chance == 0 })
     } by {
-      scenarios_are_possible(predictor, queue, position + 1, now)
+      scenarios_are_possible(predictor, commands, position + 1, now)
     }
   }
 }
@@ -31,27 +31,27 @@ pub proof fn foregone_outcomes_are_certain(predictor: Predictor, queue: [Command
 // To within 11, a chance is at least what it would be if all the commands ahead were at their
 // fastest, and at most what it would be if they were at their slowest. A bin whose range has times
 // on both sides of the deadline counts as on time for the first, and as late for the second.
-pub proof fn chance_follows_the_weights(predictor: Predictor, queue: [Command], now: u64) {
-  claim if predictor.rank(queue, now) returns ranking {
-    every risk in ranking { predictor.is_within_bounds(risk, queue, now) }
+pub proof fn chance_follows_the_weights(predictor: Predictor, commands: [Command], now: u64) {
+  claim if predictor.rank(commands, now) returns ranking {
+    every risk in ranking { predictor.is_within_bounds(risk, commands, now) }
   }
 
   if predictor.estimates.has_history() {
-    prove every position in 0..queue.size {
-      predictor.is_within_bounds(predictor.risk_of(queue, position, now), queue, now)
+    prove every position in 0..commands.size {
+      predictor.is_within_bounds(predictor.risk_of(commands, position, now), commands, now)
     } by {
-      risk_is_within_bounds(predictor, queue, position, now)
+      risk_is_within_bounds(predictor, commands, position, now)
     }
   }
 }
 
 // Nothing is ahead of the first command, so unless its deadline falls inside a bin's range, its
 // chance is within 11 of the share of the weight that's late.
-pub proof fn first_chance_is_exact(predictor: Predictor, queue: [Command], now: u64) {
-  claim if predictor.rank(queue, now) returns ranking {
+pub proof fn first_chance_is_exact(predictor: Predictor, commands: [Command], now: u64) {
+  claim if predictor.rank(commands, now) returns ranking {
     every risk in ranking {
       if risk.position == 0 and risk.deadline < u64.max_value() {
-        histogram = predictor.histogram_for(queue[0])
+        histogram = predictor.histogram_for(commands[0])
         total = histogram.total_weight()
         late_weight = total - histogram.weight_within(risk.deadline - now)
         histogram.straddles(risk.deadline - now)
@@ -60,8 +60,8 @@ pub proof fn first_chance_is_exact(predictor: Predictor, queue: [Command], now: 
     }
   }
 
-  chance_follows_the_weights(predictor, queue, now)
-  if queue.first() is some(first) {
+  chance_follows_the_weights(predictor, commands, now)
+  if commands.first() is some(first) {
     histogram.only_a_straddled_limit_is_in_doubt(
       predictor.histogram_for(first),
       first.deadline - now,
@@ -70,8 +70,8 @@ pub proof fn first_chance_is_exact(predictor: Predictor, queue: [Command], now: 
 }
 
 // A command that waits behind another, and is due no later, never looks safer than it.
-pub proof fn waiting_is_never_safer(predictor: Predictor, queue: [Command], now: u64) {
-  claim if predictor.rank(queue, now) returns ranking {
+pub proof fn waiting_is_never_safer(predictor: Predictor, commands: [Command], now: u64) {
+  claim if predictor.rank(commands, now) returns ranking {
     every ahead in ranking {
       every behind in ranking {
         if behind.position > ahead.position and behind.deadline <= ahead.deadline {
@@ -82,21 +82,28 @@ pub proof fn waiting_is_never_safer(predictor: Predictor, queue: [Command], now:
   }
 
   if predictor.estimates.has_history() {
-    prove every behind in 0..queue.size {
+    prove every behind in 0..commands.size {
       every ahead in 0..behind {
-        queue[behind].deadline > queue[ahead].deadline
-          or predictor.risk_of(queue, behind, now).chance
-            >= predictor.risk_of(queue, ahead, now).chance
+        commands[behind].deadline > commands[ahead].deadline
+          or predictor.risk_of(commands, behind, now).chance
+            >= predictor.risk_of(commands, ahead, now).chance
       }
     } by {
-      late_counts_only_grow(predictor, queue, ahead + 1, behind + 1, now, queue[ahead].deadline)
+      late_counts_only_grow(
+        predictor,
+        commands,
+        ahead + 1,
+        behind + 1,
+        now,
+        commands[ahead].deadline,
+      )
 
       // At least as many scenarios miss the first one's deadline, and this one's is no later.
       forecast.less_slack_has_no_lower_chance(
-        predictor.forecast_of(queue, ahead + 1, now),
-        queue[ahead].deadline,
-        predictor.forecast_of(queue, behind + 1, now),
-        queue[behind].deadline,
+        predictor.forecast_of(commands, ahead + 1, now),
+        commands[ahead].deadline,
+        predictor.forecast_of(commands, behind + 1, now),
+        commands[behind].deadline,
       )
     }
   }
@@ -106,13 +113,13 @@ pub proof fn waiting_is_never_safer(predictor: Predictor, queue: [Command], now:
 pub proof fn only_guesses_rest_on_little_history(
   predictor: Predictor,
   other: Predictor,
-  queue: [Command],
+  commands: [Command],
   now: u64,
 ) {
   require predictor.knows_the_same_as(other)
 
-  claim if predictor.rank(queue, now) returns first {
-    if other.rank(queue, now) returns second {
+  claim if predictor.rank(commands, now) returns first {
+    if other.rank(commands, now) returns second {
       every a in first {
         every b in second {
           a.position != b.position or a.is_guess or a.chance == b.chance
@@ -121,11 +128,11 @@ pub proof fn only_guesses_rest_on_little_history(
     }
   }
 
-  prove every count in 0..=queue.size {
-    predictor.has_little_known(queue, count)
-      or predictor.forecast_of(queue, count, now) == other.forecast_of(queue, count, now)
+  prove every count in 0..=commands.size {
+    predictor.has_little_known(commands, count)
+      or predictor.forecast_of(commands, count, now) == other.forecast_of(commands, count, now)
   } by {
-    well_known_forecasts_agree(predictor, other, queue, count, now)
+    well_known_forecasts_agree(predictor, other, commands, count, now)
   }
 }
 
@@ -140,27 +147,27 @@ spec fn Predictor.knows_the_same_as(self, other: Predictor) -> Bool {
 proof fn well_known_forecasts_agree(
   predictor: Predictor,
   other: Predictor,
-  queue: [Command],
+  commands: [Command],
   count: Size,
   now: u64,
 ) {
-  require predictor.knows_the_same_as(other), count <= queue.size
+  require predictor.knows_the_same_as(other), count <= commands.size
 
-  claim predictor.has_little_known(queue, count)
-    or predictor.forecast_of(queue, count, now) == other.forecast_of(queue, count, now)
+  claim predictor.has_little_known(commands, count)
+    or predictor.forecast_of(commands, count, now) == other.forecast_of(commands, count, now)
 
-  if count > 0 and not predictor.has_little_known(queue, count) {
-    well_known_forecasts_agree(predictor, other, queue, count - 1, now)
-    prove predictor.histogram_for(queue[count - 1]) == other.histogram_for(queue[count - 1])
+  if count > 0 and not predictor.has_little_known(commands, count) {
+    well_known_forecasts_agree(predictor, other, commands, count - 1, now)
+    prove predictor.histogram_for(commands[count - 1]) == other.histogram_for(commands[count - 1])
   }
 }
 
 // The chance is compared with a share of the total weight, so both sides are multiplied by that.
-spec fn Predictor.is_within_bounds(self, risk: Risk, queue: [Command], now: u64) -> Bool {
-  command = queue.get(risk.position) else return false
+spec fn Predictor.is_within_bounds(self, risk: Risk, commands: [Command], now: u64) -> Bool {
+  command = commands.get(risk.position) else return false
   if command.deadline == u64.max_value() { return risk.chance == 0 }
 
-  ahead = queue[..risk.position]
+  ahead = commands[..risk.position]
   histogram = @histogram_for(command)
   total = histogram.total_weight()
   least = total - histogram.weight_maybe_within(command.deadline - @soonest_finish(ahead, now))
@@ -181,35 +188,40 @@ spec fn Predictor.latest_finish(self, commands: [Command], now: u64) -> Int {
   now + commands.sum(command => @histogram_for(command).longest())
 }
 
-proof fn scenarios_are_possible(predictor: Predictor, queue: [Command], count: Size, now: u64) {
-  require predictor.estimates.has_history(), count <= queue.size
+proof fn scenarios_are_possible(predictor: Predictor, commands: [Command], count: Size, now: u64) {
+  require predictor.estimates.has_history(), count <= commands.size
 
-  claim every finish in predictor.forecast_of(queue, count, now).finish_times {
-    min(predictor.soonest_finish(queue[..count], now), u64.max_value())
+  claim every finish in predictor.forecast_of(commands, count, now).finish_times {
+    min(predictor.soonest_finish(commands[..count], now), u64.max_value())
       <= finish
-      <= predictor.latest_finish(queue[..count], now)
+      <= predictor.latest_finish(commands[..count], now)
   }
 
-  if count > 0 { scenarios_are_possible(predictor, queue, count - 1, now) }
+  if count > 0 { scenarios_are_possible(predictor, commands, count - 1, now) }
 }
 
-proof fn risk_is_within_bounds(predictor: Predictor, queue: [Command], position: Size, now: u64) {
-  require predictor.estimates.has_history(), position < queue.size
+proof fn risk_is_within_bounds(
+  predictor: Predictor,
+  commands: [Command],
+  position: Size,
+  now: u64,
+) {
+  require predictor.estimates.has_history(), position < commands.size
 
-  claim predictor.is_within_bounds(predictor.risk_of(queue, position, now), queue, now)
+  claim predictor.is_within_bounds(predictor.risk_of(commands, position, now), commands, now)
 
-  spec deadline = queue[position].deadline
+  spec deadline = commands[position].deadline
   if deadline < u64.max_value() {
-    spec own = predictor.histogram_for(queue[position])
+    spec own = predictor.histogram_for(commands[position])
     spec total = own.total_weight()
     spec quantiles = own.quantiles(rounding_at(position))
-    spec before = predictor.forecast_of(queue, position, now)
-    spec soonest = predictor.soonest_finish(queue[..position], now)
-    spec latest = predictor.latest_finish(queue[..position], now)
+    spec before = predictor.forecast_of(commands, position, now)
+    spec soonest = predictor.soonest_finish(commands[..position], now)
+    spec latest = predictor.latest_finish(commands[..position], now)
     spec after = before.served(quantiles, position)
-    prove predictor.forecast_of(queue, position + 1, now) == after
+    prove predictor.forecast_of(commands, position + 1, now) == after
 
-    scenarios_are_possible(predictor, queue, position, now)
+    scenarios_are_possible(predictor, commands, position, now)
     forecast.long_quantiles_are_late(before, quantiles, position, soonest, deadline)
     forecast.short_quantiles_are_on_time(before, quantiles, position, latest, deadline)
     histogram.quantiles_match_weights(own, rounding_at(position), deadline - soonest)
@@ -225,22 +237,22 @@ proof fn risk_is_within_bounds(predictor: Predictor, queue: [Command], position:
 
 proof fn late_counts_only_grow(
   predictor: Predictor,
-  queue: [Command],
+  commands: [Command],
   fewer: Size,
   more: Size,
   now: u64,
   deadline: u64,
 ) {
-  require predictor.estimates.has_history(), fewer <= more <= queue.size
+  require predictor.estimates.has_history(), fewer <= more <= commands.size
 
-  claim predictor.forecast_of(queue, fewer, now).late_count(deadline)
-    <= predictor.forecast_of(queue, more, now).late_count(deadline)
+  claim predictor.forecast_of(commands, fewer, now).late_count(deadline)
+    <= predictor.forecast_of(commands, more, now).late_count(deadline)
 
   if fewer < more {
     spec last = more - 1
-    spec quantiles = predictor.histogram_for(queue[last]).quantiles(rounding_at(last))
-    spec before = predictor.forecast_of(queue, last, now)
-    late_counts_only_grow(predictor, queue, fewer, last, now, deadline)
+    spec quantiles = predictor.histogram_for(commands[last]).quantiles(rounding_at(last))
+    spec before = predictor.forecast_of(commands, last, now)
+    late_counts_only_grow(predictor, commands, fewer, last, now, deadline)
     forecast.late_scenarios_stay_late(before, quantiles, last, deadline)
   }
 }

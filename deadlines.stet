@@ -93,22 +93,24 @@ export fn Predictor.record(edit self, completion: Completion) {
 
 // Ranks a queue that the drive will serve in order, one command at a time, starting at `now`. The
 // likeliest to miss comes first. A tie goes to the earlier deadline, and then the earlier position.
-export fn Predictor.rank(self, queue: [Command], now: u64) -> List<Risk> fails NoHistory {
+export fn Predictor.rank(self, commands: [Command], now: u64) -> List<Risk> fails NoHistory {
   claim never panics
-  claim fails == (not queue.is_empty() and not @estimates.has_history())
+  claim fails == (not commands.is_empty() and not @estimates.has_history())
 
   claim if succeeds {
     // Every command is there exactly once, and the riskiest come first.
-    result.size == queue.size
-      and every position in 0..queue.size { result.count(risk => risk.position == position) == 1 }
+    result.size == commands.size
+      and every position in 0..commands.size {
+        result.count(risk => risk.position == position) == 1
+      }
       and every place in 1..result.size { result[place - 1].chance >= result[place].chance }
   }
 
   // A command that's already late is never called safe.
   claim if succeeds {
     every risk in result {
-      risk.position < queue.size
-        and risk.deadline == queue[risk.position].deadline
+      risk.position < commands.size
+        and risk.deadline == commands[risk.position].deadline
         and if risk.deadline < now { risk.chance == 10_000 }
     }
   }
@@ -124,7 +126,8 @@ export fn Predictor.rank(self, queue: [Command], now: u64) -> List<Risk> fails N
   claim if succeeds {
     every risk in result {
       risk.is_guess
-        == (now <= risk.deadline < u64.max_value() and @has_little_known(queue, risk.position + 1))
+        == (now <= risk.deadline < u64.max_value()
+          and @has_little_known(commands, risk.position + 1))
     }
   }
 
@@ -139,9 +142,9 @@ export fn Predictor.rank(self, queue: [Command], now: u64) -> List<Risk> fails N
   }
 
   // The ranking is the commands' own risks, and none is behind a safer one.
-  claim if succeeds { is_ranking_of(result, @risks_of(queue, now)) }
+  claim if succeeds { is_ranking_of(result, @risks_of(commands, now)) }
 
-  var risks = @assess(queue, now)
+  var risks = @assess(commands, now)
   risks.sort_with(is_riskier)
   risks
 }
@@ -150,69 +153,69 @@ export fn Predictor.rank(self, queue: [Command], now: u64) -> List<Risk> fails N
 // keeps commands that clash in their order, and exceeds nobody's patience. Within those rules,
 // urgent commands go as early as they can. The rest stay as they were, unless another order of them
 // costs less. With over five commands, it may also cost the same and be expected to finish sooner.
-export fn Predictor.suggest(self, queue: [Request], now: u64, head: u64) -> Suggestion
+export fn Predictor.suggest(self, requests: [Request], now: u64, head: u64) -> Suggestion
     fails SuggestError {
   claim terminates
 
   // The failures are checked in this order.
-  claim if queue.size > 1024 {
+  claim if requests.size > 1024 {
     fails :too_long
-  } else if queue.find_where(request => request.end_sector() > u64.max_value()) is some(first) {
+  } else if requests.find_where(request => request.end_sector() > u64.max_value()) is some(first) {
     fails :past_last_sector(position) and position == first
-  } else if not queue.is_empty() and not @estimates.has_history() {
+  } else if not requests.is_empty() and not @estimates.has_history() {
     fails :no_history
   } else {
     succeeds
   }
 
-  claim if succeeds { is_allowed(queue, order_of(result.steps)) }
-  claim if succeeds { keeps_flushes_in_place(queue, order_of(result.steps)) }
-  claim if succeeds { @is_account_of(result, queue, now, head) }
+  claim if succeeds { is_allowed(requests, order_of(result.steps)) }
+  claim if succeeds { keeps_flushes_in_place(requests, order_of(result.steps)) }
+  claim if succeeds { @is_account_of(result, requests, now, head) }
 
-  claim if succeeds { has_urgent_first(queue, order_of(result.steps)) }
+  claim if succeeds { has_urgent_first(requests, order_of(result.steps)) }
   claim if succeeds {
-    @is_plain_or_better(order_of(result.steps), queue, now, head)
+    @is_plain_or_better(order_of(result.steps), requests, now, head)
   }
 
   // With nothing urgent, the plain order is the queue's own.
-  claim if succeeds and not queue.any(request => request.is_urgent) {
+  claim if succeeds and not requests.any(request => request.is_urgent) {
     result.cost < result.original_cost
       or (result.cost == result.original_cost
-        and (queue.size > 5 or order_of(result.steps) == own_order(queue)))
+        and (requests.size > 5 or order_of(result.steps) == own_order(requests)))
   }
 
-  claim if succeeds and queue.size <= 5 {
+  claim if succeeds and requests.size <= 5 {
     order = order_of(result.steps)
-    @is_cheapest(order, start_of(queue, order), queue, now, head)
+    @is_cheapest(order, start_of(requests, order), requests, now, head)
   }
 
-  claim if succeeds and Lineup.urgent_first(queue) returns start {
-    start.order == start_of(queue, order_of(result.steps))
-      and @is_within_simple_orders(result.cost, Queue(queue, head), start, now)
+  claim if succeeds and Lineup.urgent_first(requests) returns start {
+    start.order == start_of(requests, order_of(result.steps))
+      and @is_within_simple_orders(result.cost, Queue(requests, head), start, now)
   }
 
-  @suggestion_for(Queue(queue, head), now) catch NoHistory(_) { fail SuggestError.no_history }
+  @suggestion_for(Queue(requests, head), now) catch NoHistory(_) { fail SuggestError.no_history }
 }
 
 // Returns each command's risk, in the queue's order.
-fn Predictor.assess(self, queue: [Command], now: u64) -> List<Risk> fails NoHistory {
-  claim fails == (not queue.is_empty() and not @estimates.has_history())
+fn Predictor.assess(self, commands: [Command], now: u64) -> List<Risk> fails NoHistory {
+  claim fails == (not commands.is_empty() and not @estimates.has_history())
   claim if succeeds {
-    result.size == queue.size and every position, risk in result {
+    result.size == commands.size and every position, risk in result {
       risk.position == position
-        and risk.deadline == queue[position].deadline
+        and risk.deadline == commands[position].deadline
         and if risk.deadline < now { risk.chance == 10_000 }
     }
   }
 
-  claim if succeeds { result == @risks_of(queue, now) }
+  claim if succeeds { result == @risks_of(commands, now) }
 
   var forecast = Forecast(now), risks = List<Risk>(), lacks_history = false
-  for position, command in queue {
+  for position, command in commands {
     invariant every finish in forecast.finish_times { finish >= now }
-    invariant forecast == @forecast_of(queue, position, now)
-    invariant lacks_history == @has_little_known(queue, position)
-    invariant every index, risk in risks { risk == @risk_of(queue, index, now) }
+    invariant forecast == @forecast_of(commands, position, now)
+    invariant lacks_history == @has_little_known(commands, position)
+    invariant every index, risk in risks { risk == @risk_of(commands, index, now) }
 
     bucket = command.bucket()
     quantiles = @estimates.quantiles(bucket, rounding_at(position)) else fail NoHistory {}
@@ -228,9 +231,9 @@ fn Predictor.assess(self, queue: [Command], now: u64) -> List<Risk> fails NoHist
 }
 
 // One of the first `count` commands is in a bucket that has had fewer than 16 completions.
-spec fn Predictor.has_little_known(self, queue: [Command], count: Int) -> Bool {
-  any position in 0..min(count, queue.size) {
-    bucket = Bucket.of(queue[position].bytes, queue[position].seek_sectors)
+spec fn Predictor.has_little_known(self, commands: [Command], count: Int) -> Bool {
+  any position in 0..min(count, commands.size) {
+    bucket = Bucket.of(commands[position].bytes, commands[position].seek_sectors)
     @estimates.histogram_of(bucket).completion_count < 16
   }
 }

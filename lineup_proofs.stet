@@ -3,20 +3,20 @@
 part of lineup
 
 // The order has every command exactly once, swaps no two that clash, and exceeds nobody's patience.
-pub spec fn is_allowed(queue: [Request], order: [Size]) -> Bool {
-  order.size == queue.size
-    and (every position in order { position < queue.size })
-    and (every position in 0..queue.size { order.count_of(position) == 1 })
-    and every place, position in order { is_respected(queue, order[..place], position) }
+pub spec fn is_allowed(requests: [Request], order: [Size]) -> Bool {
+  order.size == requests.size
+    and (every position in order { position < requests.size })
+    and (every position in 0..requests.size { order.count_of(position) == 1 })
+    and every place, position in order { is_respected(requests, order[..place], position) }
 }
 
 // Those that have gone ahead of it from behind are within its patience, and don't clash with it.
-spec fn is_respected(queue: [Request], gone: [Size], position: Size) -> Bool {
-  position < queue.size
-    and count_behind(gone, position) <= queue[position].patience
+spec fn is_respected(requests: [Request], gone: [Size], position: Size) -> Bool {
+  position < requests.size
+    and count_behind(gone, position) <= requests[position].patience
     and every earlier in gone {
       earlier < position
-        or (earlier < queue.size and not queue[position].clashes_with(queue[earlier]))
+        or (earlier < requests.size and not requests[position].clashes_with(requests[earlier]))
     }
 }
 
@@ -24,25 +24,25 @@ spec fn is_respected(queue: [Request], gone: [Size], position: Size) -> Bool {
 spec fn count_behind(gone: [Size], position: Int) -> Int { gone.count(each => each > position) }
 
 // It hasn't gone yet, and each waiting command that it would pass can let it.
-pub spec fn may_go_next(queue: [Request], gone: [Size], next: Size) -> Bool {
-  next < queue.size
-    and not gone.has(next)
-    and every passed in 0..next { gone.has(passed) or can_let_pass(queue, gone, passed, next) }
+pub spec fn may_go_next(requests: [Request], gone: [Size], next: Size) -> Bool {
+  next < requests.size and not gone.has(next) and every passed in 0..next {
+    gone.has(passed) or can_let_pass(requests, gone, passed, next)
+  }
 }
 
-spec fn can_let_pass(queue: [Request], gone: [Size], passed: Size, next: Size) -> Bool {
-  passed < next < queue.size
-    and count_behind(gone, passed) < queue[passed].patience
-    and not queue[passed].clashes_with(queue[next])
+spec fn can_let_pass(requests: [Request], gone: [Size], passed: Size, next: Size) -> Bool {
+  passed < next < requests.size
+    and count_behind(gone, passed) < requests[passed].patience
+    and not requests[passed].clashes_with(requests[next])
 }
 
-pub spec fn is_built_by_the_rules(queue: [Request], gone: [Size]) -> Bool {
-  every place, next in gone { may_go_next(queue, gone[..place], next) }
+pub spec fn is_built_by_the_rules(requests: [Request], gone: [Size]) -> Bool {
+  every place, next in gone { may_go_next(requests, gone[..place], next) }
 }
 
-spec fn count_blockers(queue: [Request], waiting: [Size], position: Size) -> Int {
+spec fn count_blockers(requests: [Request], waiting: [Size], position: Size) -> Int {
   waiting.count(
-    ahead => ahead < position < queue.size and queue[ahead].clashes_with(queue[position])
+    ahead => ahead < position < requests.size and requests[ahead].clashes_with(requests[position])
   )
 }
 
@@ -52,57 +52,57 @@ pub spec fn is_rising(positions: [Size]) -> Bool {
   }
 }
 
-pub proof fn whole_lineups_are_allowed(queue: [Request], order: [Size]) {
-  require order.size == queue.size, is_built_by_the_rules(queue, order)
+pub proof fn whole_lineups_are_allowed(requests: [Request], order: [Size]) {
+  require order.size == requests.size, is_built_by_the_rules(requests, order)
 
-  claim is_allowed(queue, order)
+  claim is_allowed(requests, order)
 
-  pigeonhole_in_range(order, each => each, 0, queue.size)
-  prove every place in 0..order.size { is_respected(queue, order[..place], order[place]) } by {
-    waiting_command_is_respected(queue, order, place, order[place])
+  pigeonhole_in_range(order, each => each, 0, requests.size)
+  prove every place in 0..order.size { is_respected(requests, order[..place], order[place]) } by {
+    waiting_command_is_respected(requests, order, place, order[place])
   }
 }
 
-pub proof fn allowed_orders_can_be_built(queue: [Request], order: [Size]) {
-  require is_allowed(queue, order)
+pub proof fn allowed_orders_can_be_built(requests: [Request], order: [Size]) {
+  require is_allowed(requests, order)
 
-  claim is_built_by_the_rules(queue, order)
+  claim is_built_by_the_rules(requests, order)
 
-  prove every place in 0..order.size { may_go_next(queue, order[..place], order[place]) } by {
+  prove every place in 0..order.size { may_go_next(requests, order[..place], order[place]) } by {
     prove order.count_of(order[place]) == 1
     prove every passed in 0..order[place] {
-      order[..place].has(passed) or can_let_pass(queue, order[..place], passed, order[place])
+      order[..place].has(passed) or can_let_pass(requests, order[..place], passed, order[place])
     } by {
-      allowed_pass_is_let(queue, order, place, passed)
+      allowed_pass_is_let(requests, order, place, passed)
     }
   }
 }
 
-proof fn allowed_pass_is_let(queue: [Request], order: [Size], place: Size, passed: Size) {
-  require is_allowed(queue, order), place < order.size, passed < order[place]
+proof fn allowed_pass_is_let(requests: [Request], order: [Size], place: Size, passed: Size) {
+  require is_allowed(requests, order), place < order.size, passed < order[place]
 
-  claim order[..place].has(passed) or can_let_pass(queue, order[..place], passed, order[place])
+  claim order[..place].has(passed) or can_let_pass(requests, order[..place], passed, order[place])
 
   prove order.count_of(passed) == 1
 
   if order.find(passed) is some(own_place) and own_place > place {
-    prove is_respected(queue, order[..own_place], passed)
+    prove is_respected(requests, order[..own_place], passed)
   }
 }
 
 proof fn waiting_command_is_respected(
-  queue: [Request],
+  requests: [Request],
   order: [Size],
   count: Size,
   position: Size,
 ) {
-  require is_built_by_the_rules(queue, order), count <= order.size
-  require position < queue.size, not order[..count].has(position)
+  require is_built_by_the_rules(requests, order), count <= order.size
+  require position < requests.size, not order[..count].has(position)
 
-  claim is_respected(queue, order[..count], position)
+  claim is_respected(requests, order[..count], position)
 
   if count > 0 {
-    waiting_command_is_respected(queue, order, count - 1, position)
+    waiting_command_is_respected(requests, order, count - 1, position)
   }
 }
 

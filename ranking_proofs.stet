@@ -54,32 +54,32 @@ spec fn differ_in_deadline(sooner: [Command], later: [Command], position: Size) 
 }
 
 // The forecast once the first `count` commands have been served.
-spec fn Predictor.forecast_of(self, queue: [Command], count: Int, now: u64) -> Forecast {
+spec fn Predictor.forecast_of(self, commands: [Command], count: Int, now: u64) -> Forecast {
   decreases max(count, 0)
 
   position = Size.of(count - 1) else return Forecast(now)
-  command = queue.get(position) else return Forecast(now)
+  command = commands.get(position) else return Forecast(now)
   quantiles =
     @estimates.quantiles(command.bucket(), rounding_at(position)) else return Forecast(now)
-  @forecast_of(queue, position, now).served(quantiles, position)
+  @forecast_of(commands, position, now).served(quantiles, position)
 }
 
 // Each command's risk, in the queue's order.
-spec fn Predictor.risks_of(self, queue: [Command], now: u64) -> [Risk] {
-  require queue.size <= Size.max_items()
+spec fn Predictor.risks_of(self, commands: [Command], now: u64) -> [Risk] {
+  require commands.size <= Size.max_items()
 
-  range_list(0, queue.size).map(position => @risk_of(queue, position, now))
+  range_list(0, commands.size).map(position => @risk_of(commands, position, now))
 }
 
-spec fn Predictor.risk_of(self, queue: [Command], position: Size, now: u64) -> Risk {
-  require position < queue.size
+spec fn Predictor.risk_of(self, commands: [Command], position: Size, now: u64) -> Risk {
+  require position < commands.size
 
-  deadline = queue[position].deadline
+  deadline = commands[position].deadline
   Risk {
     position,
     deadline,
-    chance: @forecast_of(queue, position + 1, now).miss_chance(deadline),
-    is_guess: now <= deadline < u64.max_value() and @has_little_known(queue, position + 1),
+    chance: @forecast_of(commands, position + 1, now).miss_chance(deadline),
+    is_guess: now <= deadline < u64.max_value() and @has_little_known(commands, position + 1),
   }
 }
 
