@@ -15,11 +15,12 @@ import ./forecast { Chance, Forecast, rounding_at }
 import ./histogram { Histogram }
 import ./history { Completion, LoadError }
 import ./lineup {
-  Lineup, Order, has_urgent_first, is_allowed, is_rising, start_of, urgent_start_is_earliest,
+  Lineup, Order, finishes, has_urgent_first, is_allowed, is_rising, start_of,
+  urgent_start_is_earliest,
 }
-import ./orders { are_in_order, comes_before, finishes }
+import ./orders { are_in_order, comes_before }
 import ./outlooks { Outlook, QueueNanos, best_outlook }
-import ./requests { Queue, Request, SuggestError, max_queue_size, seek_after }
+import ./requests { Queue, Request, SuggestError, max_queue_size }
 import ./typical_times { TypicalTimes }
 
 // A read or a write that's waiting for the drive.
@@ -170,11 +171,11 @@ export fn Predictor.suggest(self, requests: [Request], now: u64, head: u64) -> S
 
   claim if succeeds { is_allowed(requests, order_of(result.steps)) }
   claim if succeeds { keeps_flushes_in_place(requests, order_of(result.steps)) }
-  claim if succeeds { @is_account_of(result, requests, now, head) }
+  claim if succeeds { @is_account_of(result, Queue(requests, now, head)) }
 
   claim if succeeds { has_urgent_first(requests, order_of(result.steps)) }
   claim if succeeds {
-    @is_plain_or_better(order_of(result.steps), requests, now, head)
+    @is_plain_or_better(order_of(result.steps), Queue(requests, now, head))
   }
 
   // With nothing urgent, the plain order is the queue's own.
@@ -186,15 +187,16 @@ export fn Predictor.suggest(self, requests: [Request], now: u64, head: u64) -> S
 
   claim if succeeds and requests.size <= 5 {
     order = order_of(result.steps)
-    @is_cheapest(order, start_of(requests, order), requests, now, head)
+    @is_cheapest(order, start_of(requests, order), Queue(requests, now, head))
   }
 
-  claim if succeeds and Lineup.urgent_first(requests) returns start {
-    start.order == start_of(requests, order_of(result.steps))
-      and @is_within_simple_orders(result.cost, Queue(requests, head), start, now)
+  claim if succeeds and Lineup.urgent_first(Queue(requests, now, head)) returns start {
+    start.queue == Queue(requests, now, head)
+      and start.order == start_of(requests, order_of(result.steps))
+      and @is_within_simple_orders(result.cost, start)
   }
 
-  @suggestion_for(Queue(requests, head), now) catch NoHistory(_) { fail SuggestError.no_history }
+  @suggestion_for(Queue(requests, now, head)) catch NoHistory(_) { fail SuggestError.no_history }
 }
 
 // Returns each command's risk, in the queue's order.

@@ -9,7 +9,7 @@ fn write_at(first_sector: u64) -> Request { Request { ..read_at(first_sector), i
 
 test "a command waits for every clashing one ahead of it" {
   queue = [read_at(0), read_at(4), write_at(7), read_at(14)]
-  var lineup = Lineup(queue)
+  var lineup = Lineup(Queue(queue, 0, 0))
   for (choices, next) in [([0, 1][..], 1), ([0][..], 0), ([2][..], 2), ([3][..], 3)] {
     expect lineup.choices() == choices
     lineup.add(next)
@@ -20,7 +20,7 @@ test "a command waits for every clashing one ahead of it" {
 
 test "once a command's patience is used up, only it and those ahead of it may go" {
   queue = [read_at(0), read_at(0, patience: 1), read_at(0), read_at(0)]
-  var lineup = Lineup(queue)
+  var lineup = Lineup(Queue(queue, 0, 0))
   lineup.add(3)
   expect lineup.choices() == [0, 1]
   lineup.add(1)
@@ -29,7 +29,7 @@ test "once a command's patience is used up, only it and those ahead of it may go
 
 test "the choices are just the commands that the rules allow next" (commands: List<Crowded>) {
   queue = commands.map(command => command.request())
-  var lineup = Lineup(queue)
+  var lineup = Lineup(Queue(queue, 0, 0))
   for _ in queue {
     expect lineup.choices() == allowed_next(queue, lineup.order)
     lineup.add(sim.one_of(lineup.choices()))
@@ -39,7 +39,7 @@ test "the choices are just the commands that the rules allow next" (commands: Li
 }
 
 fn start_for(queue: [Request], urgent: [Size]) -> List<Size> {
-  Lineup.urgent_first(with_urgent(queue, urgent)).order
+  Lineup.urgent_first(Queue(with_urgent(queue, urgent), 0, 0)).order
 }
 
 test "urgent commands start an order, in the queue's order" {
@@ -73,7 +73,7 @@ test "no allowed order has the urgent commands earlier" (commands: [Crowded; 6],
   requests = commands.map(command => command.request())
   queue = with_urgent(requests, order_model.positions_of(requests).filter(at => marks[at]))
   plain = order_model.plain_by_search(queue)
-  lineup = Lineup.urgent_first(queue)
+  lineup = Lineup.urgent_first(Queue(queue, 0, 0))
   expect lineup.order == order_model.start_of(queue, plain)
   expect lineup.with_the_rest() == plain
 }

@@ -10,6 +10,17 @@ pub spec fn is_allowed(requests: [Request], order: [Size]) -> Bool {
     and every place, position in order { is_respected(requests, order[..place], position) }
 }
 
+// It's an allowed order that begins with `start`.
+pub spec fn finishes(order: [Size], requests: [Request], start: [Size]) -> Bool {
+  is_allowed(requests, order)
+    and start.size <= order.size
+    and every place, position in start { order[place] == position }
+}
+
+pub spec fn Lineup.can_become(self, order: [Size]) -> Bool {
+  finishes(order, @queue.requests, @order)
+}
+
 // Those that have gone ahead of it from behind are within its patience, and don't clash with it.
 spec fn is_respected(requests: [Request], gone: [Size], position: Size) -> Bool {
   position < requests.size
@@ -115,5 +126,6 @@ proof fn rising_has_it_once(positions: [Size], wanted: Size) {
 proof fn blocked_command_may_not_go(lineup: Lineup, position: Size) {
   require lineup.waiting.has(position)
 
-  claim lineup.blockers[position] == 0 or not may_go_next(lineup.queue, lineup.order, position)
+  claim lineup.blockers[position] == 0
+    or not may_go_next(lineup.queue.requests, lineup.order, position)
 }

@@ -4,7 +4,7 @@ import ./buckets { Bucket }
 import ./lineup {
   Lineup, Order, allowed_orders_can_be_built, is_allowed, may_go_next, whole_lineups_are_allowed,
 }
-import ./requests { Queue, Request, seek_after }
+import ./requests { Queue, Request }
 import ./typical_times { TypicalTimes }
 
 pub fn as_given(queue: Queue) -> Order {
@@ -17,18 +17,18 @@ pub fn as_given(queue: Queue) -> Order {
 // Returns every allowed order that begins as the lineup does. Of any two, the one with the lower
 // position at the first place where they differ comes first.
 pub fn all_that_finish(lineup: Lineup) -> List<Order> {
-  decreases lineup.queue.size - lineup.order.size
+  decreases lineup.queue.requests.size - lineup.order.size
   claim terminates
-  claim every order in result { finishes(order, lineup.queue, lineup.order) }
+  claim every order in result { lineup.can_become(order) }
   claim every order: Order {
-    if finishes(order, lineup.queue, lineup.order) { result.has(order) }
+    if lineup.can_become(order) { result.has(order) }
   }
 
   claim are_in_order(result)
 
   spec place = lineup.order.size
-  if lineup.order.size == lineup.queue.size {
-    proof whole_lineups_are_allowed(lineup.queue, lineup.order)
+  if lineup.order.size == lineup.queue.requests.size {
+    proof whole_lineups_are_allowed(lineup.queue.requests, lineup.order)
     return [lineup.order]
   }
 
@@ -36,32 +36,23 @@ pub fn all_that_finish(lineup: Lineup) -> List<Order> {
   var orders = List<Order>()
   for index, next in choices {
     invariant every order in orders {
-      finishes(order, lineup.queue, lineup.order) and choices[..index].has(order[place])
+      lineup.can_become(order) and choices[..index].has(order[place])
     }
 
     invariant every order: Order {
-      if finishes(order, lineup.queue, lineup.order) and choices[..index].has(order[place]) {
-        orders.has(order)
-      }
+      if lineup.can_become(order) and choices[..index].has(order[place]) { orders.has(order) }
     }
 
     orders.append(all_that_finish(lineup.followed_by(next)))
   }
 
   prove every order: Order {
-    if finishes(order, lineup.queue, lineup.order) { choices.has(order[place]) }
+    if lineup.can_become(order) { choices.has(order[place]) }
   } by {
-    allowed_orders_can_be_built(lineup.queue, order)
+    allowed_orders_can_be_built(lineup.queue.requests, order)
   }
 
   orders
-}
-
-// It's an allowed order that begins with `start`.
-pub spec fn finishes(order: [Size], queue: [Request], start: [Size]) -> Bool {
-  is_allowed(queue, order)
-    and start.size <= order.size
-    and every place, position in start { order[place] == position }
 }
 
 pub spec fn are_in_order(orders: [Order]) -> Bool {
@@ -78,13 +69,13 @@ pub spec fn comes_before(a: [Size], b: [Size]) -> Bool {
 }
 
 // Here and below, `min_by` gives a tie to the earlier position.
-pub fn soonest_due_first(queue: Queue, start: Lineup) -> Order {
-  proved require start.queue == queue.requests
-  claim finishes(result, queue.requests, start.order)
+pub fn soonest_due_first(start: Lineup) -> Order {
+  claim start.can_become(result)
   claim every place in start.order.size..result.size {
-    is_soonest_due(queue, result[..place], result[place])
+    is_soonest_due(start.queue, result[..place], result[place])
   }
 
+  queue = start.queue
   var lineup = copy start
   while lineup.choices().min_by(position => queue.requests[position].deadline) is some(next) {
     decreases queue.requests.size - lineup.order.size
@@ -96,13 +87,13 @@ pub fn soonest_due_first(queue: Queue, start: Lineup) -> Order {
   lineup.order
 }
 
-pub fn shortest_seek_first(queue: Queue, start: Lineup) -> Order {
-  proved require start.queue == queue.requests
-  claim finishes(result, queue.requests, start.order)
+pub fn shortest_seek_first(start: Lineup) -> Order {
+  claim start.can_become(result)
   claim every place in start.order.size..result.size {
-    has_shortest_seek(queue, result[..place], result[place])
+    has_shortest_seek(start.queue, result[..place], result[place])
   }
 
+  queue = start.queue
   var lineup = copy start
   loop {
     decreases queue.requests.size - lineup.order.size
@@ -130,8 +121,7 @@ spec fn is_soonest_due(queue: Queue, gone: [Size], next: Size) -> Bool {
 spec fn has_shortest_seek(queue: Queue, gone: [Size], next: Size) -> Bool {
   every other in 0..queue.requests.size {
     if may_go_next(queue.requests, gone, other) {
-      (seek_after(queue.requests, queue.head, gone, next), next)
-        <= (seek_after(queue.requests, queue.head, gone, other), other)
+      (queue.seek_after(gone, next), next) <= (queue.seek_after(gone, other), other)
     }
   }
 }
@@ -139,17 +129,11 @@ spec fn has_shortest_seek(queue: Queue, gone: [Size], next: Size) -> Bool {
 // Always takes the command that best combines being quick from where the head is with having little
 // time to spare. A nanosecond of service counts as much as `thrift` nanoseconds to spare, so a low
 // thrift follows the deadlines, and a high one follows the head.
-pub fn balanced(
-  queue: Queue,
-  start: Lineup,
-  now: u64,
-  edit times: TypicalTimes,
-  thrift: u16,
-) -> Order {
-  proved require start.queue == queue.requests
-  claim finishes(result, queue.requests, start.order)
+pub fn balanced(start: Lineup, edit times: TypicalTimes, thrift: u16) -> Order {
+  claim start.can_become(result)
 
-  var lineup = copy start, clock = now
+  queue = start.queue
+  var lineup = copy start, clock = queue.now
   for place, gone in start.order {
     head = queue.head_after(start.order[..place])
     clock = clock.saturating_add(typical_nanos(queue.requests[gone], head, edit times))
@@ -179,12 +163,12 @@ pub fn balanced(
 
 // Looks for a quick order, whatever the deadlines. Always taking the nearest command wastes seeks
 // when patience is short, since the head is soon called back for one that it left behind.
-pub fn least_detours(queue: Queue, start: Lineup, edit times: TypicalTimes) -> Order {
-  proved require start.queue == queue.requests
-  claim finishes(result, queue.requests, start.order)
+pub fn least_detours(start: Lineup, edit times: TypicalTimes) -> Order {
+  claim start.can_become(result)
 
+  queue = start.queue
   var places: List<Size> = List.filled(queue.requests.size, 0)
-  for place, position in plan_by_detours(queue, start, edit times) { places[position] = place }
+  for place, position in plan_by_detours(start, edit times) { places[position] = place }
 
   // The plan keeps the rules, but it's the lineup that's proved to.
   var lineup = copy start
@@ -200,10 +184,10 @@ pub fn least_detours(queue: Queue, start: Lineup, edit times: TypicalTimes) -> O
 
 // Takes the waiting commands in the queue's order, and puts each where it adds the least time,
 // ahead of only those that it may pass. A tie goes to the later place.
-fn plan_by_detours(queue: Queue, start: Lineup, edit times: TypicalTimes) -> Order {
-  proved require start.queue == queue.requests
-  claim every position in result { position < queue.requests.size }
+fn plan_by_detours(start: Lineup, edit times: TypicalTimes) -> Order {
+  claim every position in result { position < start.queue.requests.size }
 
+  queue = start.queue
   var plan = copy start.order, overtaken = copy start.overtaken
   for position in start.waiting {
     request = queue.requests[position]

@@ -4,11 +4,9 @@ import ./order_model { Crowded, with_urgent }
 test "the two simple orders are the model's" (commands: List<Crowded>, urgent: Size, head: u8) {
   marked: List<Size> = if each(false, true) { [urgent % max(commands.size, 1)] } else { [] }
   requests = with_urgent(commands.map(command => command.request()), marked)
-  queue = Queue(requests, head)
-  start = Lineup.urgent_first(requests)
-  expect soonest_due_first(queue, start) == order_model.soonest_due_first(requests, start.order)
-  expect shortest_seek_first(queue, start)
-    == order_model.shortest_seek_first(requests, start.order, head)
+  start = Lineup.urgent_first(Queue(requests, 0, head))
+  expect soonest_due_first(start) == order_model.soonest_due_first(requests, start.order)
+  expect shortest_seek_first(start) == order_model.shortest_seek_first(requests, start.order, head)
 }
 
 // No two of these buckets take the same time.
@@ -24,12 +22,12 @@ test "the order with the least detours is the model's" (
   head: u8,
 ) {
   requests = with_urgent(commands.map(command => command.request()), [Int(urgent) % 16])
-  start = Lineup.urgent_first(requests)
+  start = Lineup.urgent_first(Queue(requests, 0, head))
   estimates = seek_estimates()
   var times = TypicalTimes(estimates)
   expected = order_model.least_detours(requests, start.order, order => {
     order_model.seeks_of(requests, order, head).sum(seek => times.nanos_for(Bucket.of(4096, seek)))
   })
 
-  expect least_detours(Queue(requests, head), start, edit times) == expected
+  expect least_detours(start, edit times) == expected
 }

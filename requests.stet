@@ -71,18 +71,18 @@ SuggestError is Shown {
   }
 }
 
-// Commands that an order can be suggested for, and the sector where the head starts.
-pub type Queue { pub readonly requests: [Request], pub readonly head: u64 }
+// Commands that an order can be suggested for, and when and where the drive starts on them.
+pub type Queue { pub readonly requests: [Request], pub readonly now: u64, pub readonly head: u64 }
   claim @requests.size <= max_queue_size
   claim every request in @requests { request.end_sector() <= u64.max_value() }
 
-pub fn Queue.new(requests: [Request], head: u64) -> Queue fails SuggestError {
+pub fn Queue.new(requests: [Request], now: u64, head: u64) -> Queue fails SuggestError {
   claim if requests.size > max_queue_size {
     fails :too_long
   } else if requests.find_where(request => request.end_sector() > u64.max_value()) is some(first) {
     fails :past_last_sector(position) and position == first
   } else {
-    succeeds and result.requests == requests and result.head == head
+    succeeds and result.requests == requests and result.now == now and result.head == head
   }
 
   if requests.size > max_queue_size { fail :too_long }
@@ -90,7 +90,7 @@ pub fn Queue.new(requests: [Request], head: u64) -> Queue fails SuggestError {
     fail :past_last_sector(position)
   }
 
-  Queue { requests, head }
+  Queue { requests, now, head }
 }
 
 // Where the head is once the commands at these positions have been served.
@@ -102,9 +102,9 @@ pub fn Queue.head_after(self, served: [Size]) -> u64 {
 }
 
 // The seek of the command at `next`, once those at these positions have been served.
-pub spec fn seek_after(requests: [Request], head: u64, served: [Size], next: Size) -> Int {
-  request = requests.get(next) else return 0
-  last = served.last() else return (Int(request.first_sector) - head).abs()
-  before = requests.get(last) else return 0
+pub spec fn Queue.seek_after(self, served: [Size], next: Size) -> Int {
+  request = @requests.get(next) else return 0
+  last = served.last() else return (Int(request.first_sector) - @head).abs()
+  before = @requests.get(last) else return 0
   (Int(request.first_sector) - before.first_sector - (before.bytes + 511) / 512).abs()
 }

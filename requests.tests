@@ -44,10 +44,10 @@ test "no other command of no bytes clashes, even inside another" {
 
 test "a queue is refused for its length, and then for its first command that ends too far" {
   last = u64.max_value()
-  expect Queue([read_at(last - 8, 4096), read_at(last, 0)], 0).head_after([1, 0]) == last
+  expect Queue([read_at(last - 8, 4096), read_at(last, 0)], 0, 0).head_after([1, 0]) == last
 
   requests = [read_at(0, 4096), read_at(last - 7, 4096), read_at(last, 4096)][..]
-  expect Queue(requests, 0) fails :past_last_sector(1)
-  expect Queue(requests + List.filled(1021, requests[0]), 0) fails :past_last_sector(1)
-  expect Queue(requests + List.filled(1022, requests[0]), 0) fails :too_long
+  expect Queue(requests, 0, 0) fails :past_last_sector(1)
+  expect Queue(requests + List.filled(1021, requests[0]), 0, 0) fails :past_last_sector(1)
+  expect Queue(requests + List.filled(1022, requests[0]), 0, 0) fails :too_long
 }

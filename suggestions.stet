@@ -24,47 +24,43 @@ pub data Step {
   is_guess: Bool,
 }
 
-fn Predictor.suggestion_for(self, queue: Queue, now: u64) -> Suggestion fails NoHistory {
-  spec requests = queue.requests
-  spec head = queue.head
+fn Predictor.suggestion_for(self, queue: Queue) -> Suggestion fails NoHistory {
+  claim fails == (not queue.requests.is_empty() and not @estimates.has_history())
+  claim if succeeds { is_allowed(queue.requests, order_of(result.steps)) }
+  claim if succeeds { @is_account_of(result, queue) }
+  claim if succeeds { has_urgent_first(queue.requests, order_of(result.steps)) }
+  claim if succeeds { @is_plain_or_better(order_of(result.steps), queue) }
 
-  claim fails == (not requests.is_empty() and not @estimates.has_history())
-  claim if succeeds { is_allowed(requests, order_of(result.steps)) }
-  claim if succeeds { @is_account_of(result, requests, now, head) }
-  claim if succeeds { has_urgent_first(requests, order_of(result.steps)) }
-  claim if succeeds {
-    @is_plain_or_better(order_of(result.steps), requests, now, head)
-  }
-
-  claim if succeeds and requests.size <= 5 {
+  claim if succeeds and queue.requests.size <= 5 {
     order = order_of(result.steps)
-    @is_cheapest(order, start_of(requests, order), requests, now, head)
+    @is_cheapest(order, start_of(queue.requests, order), queue)
   }
 
-  claim if succeeds and Lineup.urgent_first(requests) returns start {
-    start.order == start_of(requests, order_of(result.steps))
-      and @is_within_simple_orders(result.cost, queue, start, now)
+  claim if succeeds and Lineup.urgent_first(queue) returns start {
+    start.queue == queue
+      and start.order == start_of(queue.requests, order_of(result.steps))
+      and @is_within_simple_orders(result.cost, start)
   }
 
   given = orders.as_given(queue)
-  original = @steps_for(queue, given, now)
-  start = Lineup.urgent_first(queue.requests)
+  original = @steps_for(queue, given)
+  start = Lineup.urgent_first(queue)
   plain_order = start.with_the_rest()
 
   // If nothing has moved, there's no need to cost the same order again.
-  plain = if plain_order == given { copy original } else { @steps_for(queue, plain_order, now) }
+  plain = if plain_order == given { copy original } else { @steps_for(queue, plain_order) }
   best = if queue.requests.size <= max_size_to_try_all {
-    @cheapest_of_all(plain, queue, start, now)
+    @cheapest_of_all(plain, start)
   } else {
-    @best_of_several(plain, queue, start, now)
+    @best_of_several(plain, start)
   }
 
-  proof urgent_start_is_earliest(requests, start.order, order_of(best))
-  proof rising_rest_is_plain(requests, start.order, plain_order)
+  proof urgent_start_is_earliest(queue.requests, start.order, order_of(best))
+  proof rising_rest_is_plain(queue.requests, start.order, plain_order)
 
   // Without these steps, the proof needs the longer search.
-  proof steps_show_any_guess(self, original, requests, now, head)
-  proof steps_show_any_guess(self, best, requests, now, head)
+  proof steps_show_any_guess(self, original, queue)
+  proof steps_show_any_guess(self, best, queue)
   Suggestion {
     cost: cost_of(best),
     original_cost: cost_of(original),
@@ -77,47 +73,33 @@ fn Predictor.suggestion_for(self, queue: Queue, now: u64) -> Suggestion fails No
 const max_size_to_try_all = 5
 
 // Returns the plain order's steps, unless those of another with the same start cost less.
-fn Predictor.cheapest_of_all(
-  self,
-  plain: [Step],
-  queue: Queue,
-  start: Lineup,
-  now: u64,
-) -> List<Step> fails NoHistory {
-  spec requests = queue.requests
-  spec head = queue.head
-
-  proved require requests.is_empty() or @estimates.has_history()
-  proved require start.queue == requests and is_rising(order_of(plain)[start.order.size..])
-  proved require @are_costed_steps(plain, queue, start, now)
-  claim succeeds and @are_costed_steps(result, queue, start, now)
+fn Predictor.cheapest_of_all(self, plain: [Step], start: Lineup) -> List<Step> fails NoHistory {
+  proved require start.queue.requests.is_empty() or @estimates.has_history()
+  proved require is_rising(order_of(plain)[start.order.size..])
+  proved require @are_costed_steps(plain, start)
+  claim succeeds and @are_costed_steps(result, start)
   claim succeeds and (cost_of(result) < cost_of(plain) or result == plain)
-  claim succeeds and @is_within_simple_orders(cost_of(result), queue, start, now)
-  claim succeeds and @is_cheapest(order_of(result), start.order, requests, now, head)
+  claim succeeds and @is_within_simple_orders(cost_of(result), start)
+  claim succeeds and @is_cheapest(order_of(result), start.order, start.queue)
 
   var best = copy plain
   candidates = orders.all_that_finish(start)
   for index, order in candidates {
-    invariant every tried in candidates[..index] {
-      cost_of(best) <= @cost_in(tried, requests, now, head)
-    }
+    invariant every tried in candidates[..index] { cost_of(best) <= @cost_in(tried, start.queue) }
 
     invariant best == plain or any found in 0..index {
-      candidates[found] == order_of(best) and every tried in candidates[..found] {
-        cost_of(best) < @cost_in(tried, requests, now, head)
-      }
+      candidates[found] == order_of(best)
+        and every tried in candidates[..found] { cost_of(best) < @cost_in(tried, start.queue) }
     }
 
-    steps = @steps_for(queue, order, now)
+    steps = @steps_for(start.queue, order)
     if cost_of(steps) < cost_of(best) { best = steps }
   }
 
   prove every other: Order {
-    if finishes(other, requests, start.order) and other != order_of(plain) {
-      comes_before(order_of(plain), other)
-    }
+    if start.can_become(other) and other != order_of(plain) { comes_before(order_of(plain), other) }
   } by {
-    plain_order_comes_first(requests, start.order, order_of(plain), other)
+    plain_order_comes_first(start.queue.requests, start.order, order_of(plain), other)
   }
 
   best
@@ -128,38 +110,32 @@ const thrifts: [u16; 6] = [2, 4, 8, 16, 64, 256]
 
 // Returns the steps of an order that costs no more than the plain one or either simple one. Among
 // those, it weighs their costs against how long they should take. A tie goes to the plain order.
-fn Predictor.best_of_several(
-  self,
-  plain: [Step],
-  queue: Queue,
-  start: Lineup,
-  now: u64,
-) -> List<Step> fails NoHistory {
-  proved require @estimates.has_history() and start.queue == queue.requests
-  proved require @are_costed_steps(plain, queue, start, now)
-  claim succeeds and @are_costed_steps(result, queue, start, now)
+fn Predictor.best_of_several(self, plain: [Step], start: Lineup) -> List<Step> fails NoHistory {
+  proved require @estimates.has_history()
+  proved require @are_costed_steps(plain, start)
+  claim succeeds and @are_costed_steps(result, start)
   claim succeeds and cost_of(result) <= cost_of(plain)
-  claim succeeds and @is_within_simple_orders(cost_of(result), queue, start, now)
+  claim succeeds and @is_within_simple_orders(cost_of(result), start)
 
-  by_deadline = @steps_for(queue, orders.soonest_due_first(queue, start), now)
-  by_seek = @steps_for(queue, orders.shortest_seek_first(queue, start), now)
+  by_deadline = @steps_for(start.queue, orders.soonest_due_first(start))
+  by_seek = @steps_for(start.queue, orders.shortest_seek_first(start))
   highest_cost = min(cost_of(plain), min(cost_of(by_deadline), cost_of(by_seek)))
 
   var times = TypicalTimes(@estimates)
   var candidates: List<List<Step>> = [copy plain, by_deadline, by_seek]
   for thrift in thrifts {
-    invariant every steps in candidates { @are_costed_steps(steps, queue, start, now) }
+    invariant every steps in candidates { @are_costed_steps(steps, start) }
 
-    order = orders.balanced(queue, start, now, edit times, thrift)
-    candidates.push(@steps_for(queue, order, now))
+    order = orders.balanced(start, edit times, thrift)
+    candidates.push(@steps_for(start.queue, order))
   }
 
-  candidates.push(@steps_for(queue, orders.least_detours(queue, start, edit times), now))
+  candidates.push(@steps_for(start.queue, orders.least_detours(start, edit times)))
 
   outlooks =
     candidates.map(steps => Outlook { cost: cost_of(steps), nanos: duration_of(steps, edit times) })
 
-  overdue_count = queue.requests.count(request => request.deadline < now)
+  overdue_count = start.queue.requests.count(request => request.deadline < start.queue.now)
   candidates[best_outlook(outlooks, highest_cost, overdue_count)]
 }
 
@@ -169,17 +145,12 @@ fn duration_of(steps: [Step], edit times: TypicalTimes) -> QueueNanos {
   steps.sum(step => i128(times.nanos_for(Bucket.of(step.request.bytes, step.seek_sectors))))
 }
 
-fn Predictor.steps_for(self, queue: Queue, order: [Size], now: u64) -> List<Step> fails NoHistory {
+fn Predictor.steps_for(self, queue: Queue, order: [Size]) -> List<Step> fails NoHistory {
   proved require is_allowed(queue.requests, order)
   claim fails == (not order.is_empty() and not @estimates.has_history())
   claim if succeeds { order_of(result) == order }
-  claim if succeeds {
-    @are_steps_of(result, order, queue.requests, now, queue.head)
-  }
-
-  claim if succeeds {
-    cost_of(result) == @cost_in(order, queue.requests, now, queue.head)
-  }
+  claim if succeeds { @are_steps_of(result, order, queue) }
+  claim if succeeds { cost_of(result) == @cost_in(order, queue) }
 
   commands = List.filled_by(order.size, place => {
     request = queue.requests[order[place]]
@@ -187,8 +158,8 @@ fn Predictor.steps_for(self, queue: Queue, order: [Size], now: u64) -> List<Step
     Command { bytes: request.bytes, seek_sectors, deadline: request.deadline }
   })
 
-  prove commands == commands_in(order, queue.requests, queue.head)
-  risks = @assess(commands, now)
+  prove commands == commands_in(order, queue)
+  risks = @assess(commands, queue.now)
   List.filled_by(order.size, place => Step {
     request: queue.requests[order[place]],
     position: order[place],

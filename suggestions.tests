@@ -2,7 +2,7 @@ import ./deadlines { Command, Predictor, Risk, Suggestion }
 import ./history { Completion }
 import ./lineup { Lineup }
 import ./order_model { Crowded, positions_of, seeks_of, with_urgent }
-import ./requests { Request }
+import ./requests { Queue, Request }
 
 const millisecond: u64 = 1_000_000
 const far: u64 = 1_000_000
@@ -164,7 +164,7 @@ fn Predictor.expect_a_sound_suggestion(self, queue: [Request], now: u64, head: u
   expect suggestion.is_guess == (risks + original).any(risk => risk.is_guess)
 
   // lineup.tests compares this start with a search of every order.
-  start = Lineup.urgent_first(queue).order
+  start = Lineup.urgent_first(Queue(queue, now, head)).order
   plain = start + positions_of(queue).filter(position => not start.has(position))
   expect order_model.start_of(queue, order) == start
   plain_cost = total(@ranked_as(queue, plain, now, head))
@@ -451,7 +451,7 @@ test "of orders that cost the same, over five commands get the one that finishes
   suggestion = predictor.suggest(queue, now, head)
   time = milliseconds_for(queue, suggestion.order(), head)
 
-  start = Lineup.urgent_first(queue).order
+  start = Lineup.urgent_first(Queue(queue, now, head)).order
   plain = start + positions_of(queue).filter(position => not start.has(position))
   for other in [
     plain,

@@ -105,9 +105,9 @@ proof fn urgent_start_grows(requests: [Request], gone: [Size], needed: [Size], l
 }
 
 proof fn rest_may_follow(lineup: Lineup) {
-  claim is_allowed(lineup.queue, lineup.order + lineup.waiting)
+  claim is_allowed(lineup.queue.requests, lineup.order + lineup.waiting)
 
-  whole_lineups_are_allowed(lineup.queue, lineup.order + lineup.waiting)
+  whole_lineups_are_allowed(lineup.queue.requests, lineup.order + lineup.waiting)
 }
 
 pub proof fn urgent_start_is_earliest(requests: [Request], start: [Size], order: [Size]) {
