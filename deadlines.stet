@@ -9,18 +9,20 @@ must only panic explicitly
 part suggestions, chance_proofs, ranking_proofs, suggestion_proofs
 
 import system
+import ./all_orders { all_that_finish, comes_before }
 import ./buckets { Bucket }
 import ./estimates { Estimates }
 import ./forecast { Chance, Forecast, rounding_at }
 import ./histogram { Histogram }
 import ./history { Completion, LoadError }
 import ./lineup {
-  Lineup, Order, finishes, has_urgent_first, is_allowed, is_rising, start_of,
+  Lineup, Order, finishes, given_order, has_urgent_first, is_allowed, is_rising, start_of,
   urgent_start_is_earliest,
 }
-import ./orders { are_in_order, comes_before }
 import ./outlooks { Outlook, QueueNanos, best_outlook }
 import ./requests { Queue, Request, SuggestError, max_queue_size }
+import ./simple_orders
+import ./steered_orders
 import ./typical_times { TypicalTimes }
 
 // A read or a write that's waiting for the drive.

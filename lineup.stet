@@ -7,6 +7,13 @@ import ./requests { Queue, Request }
 // The commands of a queue, by their original positions.
 pub type Order = List<Size>
 
+pub fn given_order(queue: Queue) -> Order {
+  claim is_allowed(queue.requests, result)
+  claim every place, position in result { position == place }
+
+  List.filled_by(queue.requests.size, position => position)
+}
+
 pub type Lineup {
   pub readonly queue: Queue,
   // The commands that have gone so far.

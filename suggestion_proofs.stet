@@ -112,8 +112,8 @@ spec fn Predictor.is_cheapest(self, order: [Size], start: [Size], queue: Queue) 
 }
 
 spec fn Predictor.is_within_simple_orders(self, cost: Int, start: Lineup) -> Bool {
-  (if orders.soonest_due_first(start) returns order { cost <= @cost_in(order, start.queue) })
-    and (if orders.shortest_seek_first(start) returns order {
+  (if simple_orders.soonest_due_first(start) returns order { cost <= @cost_in(order, start.queue) })
+    and (if simple_orders.shortest_seek_first(start) returns order {
       cost <= @cost_in(order, start.queue)
     })
 }

@@ -42,7 +42,7 @@ fn Predictor.suggestion_for(self, queue: Queue) -> Suggestion fails NoHistory {
       and @is_within_simple_orders(result.cost, start)
   }
 
-  given = orders.as_given(queue)
+  given = given_order(queue)
   original = @steps_for(queue, given)
   start = Lineup.urgent_first(queue)
   plain_order = start.with_the_rest()
@@ -83,7 +83,7 @@ fn Predictor.cheapest_of_all(self, plain: [Step], start: Lineup) -> List<Step> f
   claim succeeds and @is_cheapest(order_of(result), start.order, start.queue)
 
   var best = copy plain
-  candidates = orders.all_that_finish(start)
+  candidates = all_that_finish(start)
   for index, order in candidates {
     invariant every tried in candidates[..index] { cost_of(best) <= @cost_in(tried, start.queue) }
 
@@ -117,8 +117,8 @@ fn Predictor.best_of_several(self, plain: [Step], start: Lineup) -> List<Step> f
   claim succeeds and cost_of(result) <= cost_of(plain)
   claim succeeds and @is_within_simple_orders(cost_of(result), start)
 
-  by_deadline = @steps_for(start.queue, orders.soonest_due_first(start))
-  by_seek = @steps_for(start.queue, orders.shortest_seek_first(start))
+  by_deadline = @steps_for(start.queue, simple_orders.soonest_due_first(start))
+  by_seek = @steps_for(start.queue, simple_orders.shortest_seek_first(start))
   highest_cost = min(cost_of(plain), min(cost_of(by_deadline), cost_of(by_seek)))
 
   var times = TypicalTimes(@estimates)
@@ -126,11 +126,11 @@ fn Predictor.best_of_several(self, plain: [Step], start: Lineup) -> List<Step> f
   for thrift in thrifts {
     invariant every steps in candidates { @are_costed_steps(steps, start) }
 
-    order = orders.balanced(start, edit times, thrift)
+    order = steered_orders.balanced(start, edit times, thrift)
     candidates.push(@steps_for(start.queue, order))
   }
 
-  candidates.push(@steps_for(start.queue, orders.least_detours(start, edit times)))
+  candidates.push(@steps_for(start.queue, steered_orders.least_detours(start, edit times)))
 
   outlooks =
     candidates.map(steps => Outlook { cost: cost_of(steps), nanos: duration_of(steps, edit times) })

@@ -1,0 +1,100 @@
+// Orders that are steered by each bucket's typical time. They're often better than the simple ones,
+// but all that's claimed of them is that they're allowed.
+
+import ./buckets { Bucket }
+import ./lineup { Lineup, Order, whole_lineups_are_allowed }
+import ./requests { Request }
+import ./typical_times { TypicalTimes }
+
+// Always takes the command that best combines being quick from where the head is with having little
+// time to spare. A nanosecond of service counts as much as `thrift` nanoseconds to spare, so a low
+// thrift follows the deadlines, and a high one follows the head.
+pub fn balanced(start: Lineup, edit times: TypicalTimes, thrift: u16) -> Order {
+  claim start.can_become(result)
+
+  queue = start.queue
+  var lineup = copy start, clock = queue.now
+  for place, gone in start.order {
+    head = queue.head_after(start.order[..place])
+    clock = clock.saturating_add(typical_nanos(queue.requests[gone], head, edit times))
+  }
+
+  loop {
+    decreases queue.requests.size - lineup.order.size
+
+    head = queue.head_after(lineup.order)
+    next = lineup.choices().min_by(position => {
+      request = queue.requests[position]
+      nanos = typical_nanos(request, head, edit times)
+      spare = i128(request.deadline) - clock - nanos
+
+      // One that would be late anyway waits, so that it doesn't make others late too.
+      if spare < 0 { (true, i128(nanos)) } else { (false, spare + i128(nanos) * thrift) }
+    }) else break
+
+    // As in a forecast, the clock stops at its end.
+    clock = clock.saturating_add(typical_nanos(queue.requests[next], head, edit times))
+    lineup.add(next)
+  }
+
+  proof whole_lineups_are_allowed(queue.requests, lineup.order)
+  lineup.order
+}
+
+// Looks for a quick order, whatever the deadlines. Always taking the nearest command wastes seeks
+// when patience is short, since the head is soon called back for one that it left behind.
+pub fn least_detours(start: Lineup, edit times: TypicalTimes) -> Order {
+  claim start.can_become(result)
+
+  queue = start.queue
+  var places: List<Size> = List.filled(queue.requests.size, 0)
+  for place, position in plan_by_detours(start, edit times) { places[position] = place }
+
+  // The plan keeps the rules, but it's the lineup that's proved to.
+  var lineup = copy start
+  while lineup.choices().min_by(position => places[position]) is some(next) {
+    decreases queue.requests.size - lineup.order.size
+
+    lineup.add(next)
+  }
+
+  proof whole_lineups_are_allowed(queue.requests, lineup.order)
+  lineup.order
+}
+
+// Takes the waiting commands in the queue's order, and puts each where it adds the least time,
+// ahead of only those that it may pass. A tie goes to the later place.
+fn plan_by_detours(start: Lineup, edit times: TypicalTimes) -> Order {
+  claim every position in result { position < start.queue.requests.size }
+
+  queue = start.queue
+  var plan = copy start.order, overtaken = copy start.overtaken
+  for position in start.waiting {
+    request = queue.requests[position]
+    end = queue.head_after([position])
+    var best_place = plan.size
+    var least_added = i128(typical_nanos(request, queue.head_after(plan), edit times))
+    for place in reverse start.order.size..plan.size {
+      passed = queue.requests[plan[place]]
+      if overtaken[plan[place]] >= passed.patience or passed.clashes_with(request) { break }
+
+      head = queue.head_after(plan[..place])
+      added = i128(typical_nanos(request, head, edit times))
+        + typical_nanos(passed, end, edit times)
+        - typical_nanos(passed, head, edit times)
+      if added < least_added {
+        best_place = place
+        least_added = added
+      }
+    }
+
+    for passed in plan[best_place..] { overtaken[passed] += 1 }
+    plan.insert(best_place, position)
+  }
+
+  plan
+}
+
+fn typical_nanos(request: Request, head: u64, edit times: TypicalTimes) -> u64 {
+  times.nanos_for(Bucket.of(request.bytes, request.seek_from(head)))
+}
