@@ -19,7 +19,7 @@ import ./lineup {
   Lineup, Order, finishes, given_order, has_urgent_first, is_allowed, is_rising, start_of,
   urgent_start_is_earliest,
 }
-import ./outlooks { Outlook, QueueNanos, best_outlook }
+import ./outlooks { Outlook, best_outlook }
 import ./requests { Queue, Request, SuggestError, max_queue_size }
 import ./simple_orders
 import ./steered_orders

@@ -2,8 +2,7 @@
 // are queued, but those that arrive later have to wait for any time that's wasted.
 
 import ./requests { max_queue_size }
-
-pub type QueueNanos = i128 where 0 <= it <= max_queue_size << 64
+import ./typical_times { QueueNanos }
 
 // What an order costs, and the sum of its commands' typical times.
 pub data Outlook { cost: u64, nanos: QueueNanos }

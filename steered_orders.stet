@@ -1,9 +1,7 @@
 // Orders that are steered by each bucket's typical time. They're often better than the simple ones,
 // but all that's claimed of them is that they're allowed.
 
-import ./buckets { Bucket }
 import ./lineup { Lineup, Order, whole_lineups_are_allowed }
-import ./requests { Request }
 import ./typical_times { TypicalTimes }
 
 // Always takes the command that best combines being quick from where the head is with having little
@@ -13,27 +11,24 @@ pub fn balanced(start: Lineup, edit times: TypicalTimes, thrift: u16) -> Order {
   claim start.can_become(result)
 
   queue = start.queue
-  var lineup = copy start, clock = queue.now
-  for place, gone in start.order {
-    head = queue.head_after(start.order[..place])
-    clock = clock.saturating_add(typical_nanos(queue.requests[gone], head, edit times))
-  }
 
+  // As in a forecast, the clock stops at its end.
+  var clock = u64(min(queue.now + times.duration_of(start.order, queue), u64.max_value()))
+  var lineup = copy start
   loop {
     decreases queue.requests.size - lineup.order.size
 
     head = queue.head_after(lineup.order)
     next = lineup.choices().min_by(position => {
       request = queue.requests[position]
-      nanos = typical_nanos(request, head, edit times)
+      nanos = times.nanos_to_serve(request, head)
       spare = i128(request.deadline) - clock - nanos
 
       // One that would be late anyway waits, so that it doesn't make others late too.
       if spare < 0 { (true, i128(nanos)) } else { (false, spare + i128(nanos) * thrift) }
     }) else break
 
-    // As in a forecast, the clock stops at its end.
-    clock = clock.saturating_add(typical_nanos(queue.requests[next], head, edit times))
+    clock = clock.saturating_add(times.nanos_to_serve(queue.requests[next], head))
     lineup.add(next)
   }
 
@@ -73,15 +68,15 @@ fn plan_by_detours(start: Lineup, edit times: TypicalTimes) -> Order {
     request = queue.requests[position]
     end = queue.head_after([position])
     var best_place = plan.size
-    var least_added = i128(typical_nanos(request, queue.head_after(plan), edit times))
+    var least_added = i128(times.nanos_to_serve(request, queue.head_after(plan)))
     for place in reverse start.order.size..plan.size {
       passed = queue.requests[plan[place]]
       if overtaken[plan[place]] >= passed.patience or passed.clashes_with(request) { break }
 
       head = queue.head_after(plan[..place])
-      added = i128(typical_nanos(request, head, edit times))
-        + typical_nanos(passed, end, edit times)
-        - typical_nanos(passed, head, edit times)
+      added = i128(times.nanos_to_serve(request, head))
+        + times.nanos_to_serve(passed, end)
+        - times.nanos_to_serve(passed, head)
       if added < least_added {
         best_place = place
         least_added = added
@@ -93,8 +88,4 @@ fn plan_by_detours(start: Lineup, edit times: TypicalTimes) -> Order {
   }
 
   plan
-}
-
-fn typical_nanos(request: Request, head: u64, edit times: TypicalTimes) -> u64 {
-  times.nanos_for(Bucket.of(request.bytes, request.seek_from(head)))
 }

@@ -1,3 +1,4 @@
+import ./buckets { Bucket }
 import ./estimates { Estimates }
 import ./order_model { Crowded, with_urgent }
 import ./requests { Queue }

@@ -132,17 +132,13 @@ fn Predictor.best_of_several(self, plain: [Step], start: Lineup) -> List<Step> f
 
   candidates.push(@steps_for(start.queue, steered_orders.least_detours(start, edit times)))
 
-  outlooks =
-    candidates.map(steps => Outlook { cost: cost_of(steps), nanos: duration_of(steps, edit times) })
+  outlooks = candidates.map(steps => Outlook {
+    cost: cost_of(steps),
+    nanos: times.duration_of(steps.map(step => step.position), start.queue),
+  })
 
   overdue_count = start.queue.requests.count(request => request.deadline < start.queue.now)
   candidates[best_outlook(outlooks, highest_cost, overdue_count)]
-}
-
-fn duration_of(steps: [Step], edit times: TypicalTimes) -> QueueNanos {
-  proved require steps.size <= max_queue_size
-
-  steps.sum(step => i128(times.nanos_for(Bucket.of(step.request.bytes, step.seek_sectors))))
 }
 
 fn Predictor.steps_for(self, queue: Queue, order: [Size]) -> List<Step> fails NoHistory {

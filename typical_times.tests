@@ -17,6 +17,27 @@ test "a typical time is near the mean, and a bucket with no history borrows one"
   }
 }
 
+test "an order takes the sum of its commands' typical times, each with its own seek" {
+  var estimates = Estimates()
+  estimates.record(small, 1000)
+  estimates.record(distant, 50_000)
+
+  near = Request {
+    first_sector: 0,
+    bytes: 4096,
+    is_write: false,
+    deadline: 0,
+    patience: 1,
+    is_urgent: false,
+  }
+
+  requests = [near, Request { ..near, first_sector: 1 << 30 }]
+  var times = TypicalTimes(estimates)
+  expect times.duration_of([], Queue(requests, now: 0, head: 0)) == 0
+  expect times.duration_of([0, 1], Queue(requests, now: 0, head: 0)) == 51_000
+  expect times.duration_of([1, 0], Queue(requests, now: 0, head: 0)) == 100_000
+}
+
 test "a long stall doesn't change a typical time" {
   var estimates = Estimates()
   for _ in 0..200 { estimates.record(small, 1_000_000) }
