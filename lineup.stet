@@ -137,6 +137,23 @@ pub fn Lineup.followed_by(self, next: Size) -> Lineup {
   longer
 }
 
+// Returns the whole order that comes of letting `choose` pick each next command. It has to pick one
+// of the `choices` of the lineup that it's given, for as long as there are any.
+pub fn Lineup.finished_by(self, choose: fn(Lineup) -> Size?) -> Order {
+  var lineup = copy self
+  while choose(lineup) is some(next) {
+    decreases @queue.requests.size - lineup.order.size
+
+    lineup.add(next)
+  }
+
+  proof whole_lineups_are_allowed(@queue.requests, lineup.order)
+  lineup.order
+}
+
+// Where the head is once the commands so far have been served.
+pub fn Lineup.head(self) -> u64 { @queue.head_after(@order) }
+
 // Starts an order with the urgent commands, in the queue's order. Each is as early as it can be, so
 // the only others are those that it has to wait for, and they're in the queue's order too.
 pub fn Lineup.urgent_first(queue: Queue) -> Lineup {

@@ -1,6 +1,6 @@
 // The two orders that a scheduler might use without this library. No suggestion costs more.
 
-import ./lineup { Lineup, Order, may_go_next, whole_lineups_are_allowed }
+import ./lineup { Lineup, Order, may_go_next }
 import ./requests { Queue }
 
 // Here and below, `min_by` gives a tie to the earlier position.
@@ -10,16 +10,9 @@ pub fn soonest_due_first(start: Lineup) -> Order {
     is_soonest_due(start.queue, result[..place], result[place])
   }
 
-  queue = start.queue
-  var lineup = copy start
-  while lineup.choices().min_by(position => queue.requests[position].deadline) is some(next) {
-    decreases queue.requests.size - lineup.order.size
-
-    lineup.add(next)
-  }
-
-  proof whole_lineups_are_allowed(queue.requests, lineup.order)
-  lineup.order
+  start.finished_by(lineup => {
+    lineup.choices().min_by(position => lineup.queue.requests[position].deadline)
+  })
 }
 
 pub fn shortest_seek_first(start: Lineup) -> Order {
@@ -28,21 +21,10 @@ pub fn shortest_seek_first(start: Lineup) -> Order {
     has_shortest_seek(start.queue, result[..place], result[place])
   }
 
-  queue = start.queue
-  var lineup = copy start
-  loop {
-    decreases queue.requests.size - lineup.order.size
-    invariant every place in start.order.size..lineup.order.size {
-      has_shortest_seek(queue, lineup.order[..place], lineup.order[place])
-    }
-
-    head = queue.head_after(lineup.order)
-    next = lineup.choices().min_by(position => queue.requests[position].seek_from(head)) else break
-    lineup.add(next)
-  }
-
-  proof whole_lineups_are_allowed(queue.requests, lineup.order)
-  lineup.order
+  start.finished_by(lineup => {
+    head = lineup.head()
+    lineup.choices().min_by(position => lineup.queue.requests[position].seek_from(head))
+  })
 }
 
 spec fn is_soonest_due(queue: Queue, gone: [Size], next: Size) -> Bool {

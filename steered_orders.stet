@@ -1,7 +1,7 @@
 // Orders that are steered by each bucket's typical time. They're often better than the simple ones,
 // but all that's claimed of them is that they're allowed.
 
-import ./lineup { Lineup, Order, whole_lineups_are_allowed }
+import ./lineup { Lineup, Order }
 import ./typical_times { TypicalTimes }
 
 // Always takes the command that best combines being quick from where the head is with having little
@@ -14,26 +14,20 @@ pub fn balanced(start: Lineup, edit times: TypicalTimes, thrift: u16) -> Order {
 
   // As in a forecast, the clock stops at its end.
   var clock = u64(min(queue.now + times.duration_of(start.order, queue), u64.max_value()))
-  var lineup = copy start
-  loop {
-    decreases queue.requests.size - lineup.order.size
-
-    head = queue.head_after(lineup.order)
-    next = lineup.choices().min_by(position => {
+  start.finished_by(lineup => {
+    head = lineup.head()
+    next = try lineup.choices().min_by(position => {
       request = queue.requests[position]
       nanos = times.nanos_to_serve(request, head)
       spare = i128(request.deadline) - clock - nanos
 
       // One that would be late anyway waits, so that it doesn't make others late too.
       if spare < 0 { (true, i128(nanos)) } else { (false, spare + i128(nanos) * thrift) }
-    }) else break
+    })
 
     clock = clock.saturating_add(times.nanos_to_serve(queue.requests[next], head))
-    lineup.add(next)
-  }
-
-  proof whole_lineups_are_allowed(queue.requests, lineup.order)
-  lineup.order
+    next
+  })
 }
 
 // Looks for a quick order, whatever the deadlines. Always taking the nearest command wastes seeks
@@ -46,15 +40,7 @@ pub fn least_detours(start: Lineup, edit times: TypicalTimes) -> Order {
   for place, position in plan_by_detours(start, edit times) { places[position] = place }
 
   // The plan keeps the rules, but it's the lineup that's proved to.
-  var lineup = copy start
-  while lineup.choices().min_by(position => places[position]) is some(next) {
-    decreases queue.requests.size - lineup.order.size
-
-    lineup.add(next)
-  }
-
-  proof whole_lineups_are_allowed(queue.requests, lineup.order)
-  lineup.order
+  start.finished_by(lineup => lineup.choices().min_by(position => places[position]))
 }
 
 // Takes the waiting commands in the queue's order, and puts each where it adds the least time,
