@@ -21,7 +21,7 @@ pub type Lineup {
   // The others, in the queue's order.
   pub readonly waiting: List<Size>,
   // For each position, how many commands from behind it have gone.
-  pub readonly overtaken: List<Size>,
+  overtaken: List<Size>,
   // For each position, how many commands ahead of it clash with it and are still waiting.
   blockers: List<Size>,
 }
@@ -86,6 +86,13 @@ pub fn Lineup.choices(self) -> List<Size> {
   }
 
   choices
+}
+
+// How many more commands from behind a waiting one may go ahead of it.
+pub fn Lineup.patience_left(self, position: Size) -> i128 {
+  proved require position < @queue.requests.size
+
+  i128(@queue.requests[position].patience) - @overtaken[position]
 }
 
 // Has one of the choices go next.

@@ -49,7 +49,10 @@ fn plan_by_detours(start: Lineup, edit times: TypicalTimes) -> Order {
   claim every position in result { position < start.queue.requests.size }
 
   queue = start.queue
-  var plan = copy start.order, overtaken = copy start.overtaken
+  var plan = copy start.order
+
+  // Each command that's put ahead of one moves it a place back, so its patience sets a last place.
+  var last_places = List.filled(queue.requests.size, i128(0))
   for position in start.waiting {
     request = queue.requests[position]
     end = queue.head_after([position])
@@ -57,7 +60,7 @@ fn plan_by_detours(start: Lineup, edit times: TypicalTimes) -> Order {
     var least_added = i128(times.nanos_to_serve(request, queue.head_after(plan)))
     for place in reverse start.order.size..plan.size {
       passed = queue.requests[plan[place]]
-      if overtaken[plan[place]] >= passed.patience or passed.clashes_with(request) { break }
+      if place >= last_places[plan[place]] or passed.clashes_with(request) { break }
 
       head = queue.head_after(plan[..place])
       added = i128(times.nanos_to_serve(request, head))
@@ -69,8 +72,8 @@ fn plan_by_detours(start: Lineup, edit times: TypicalTimes) -> Order {
       }
     }
 
-    for passed in plan[best_place..] { overtaken[passed] += 1 }
     plan.insert(best_place, position)
+    last_places[position] = best_place + start.patience_left(position)
   }
 
   plan
