@@ -93,6 +93,9 @@ pub fn Queue.new(requests: [Request], now: u64, head: u64) -> Queue fails Sugges
   Queue { requests, now, head }
 }
 
+// A command that's due just at `now` isn't overdue yet.
+pub fn Queue.overdue_count(self) -> Size { @requests.count(request => request.deadline < @now) }
+
 // Where the head is once the commands at these positions have been served.
 pub fn Queue.head_after(self, served: [Size]) -> u64 {
   proved require every position in served { position < @requests.size }

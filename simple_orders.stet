@@ -3,6 +3,8 @@
 import ./lineup { Lineup, Order, may_go_next }
 import ./requests { Queue }
 
+pub fn all(start: Lineup) -> List<Order> { [soonest_due_first(start), shortest_seek_first(start)] }
+
 // Here and below, `min_by` gives a tie to the earlier position.
 pub fn soonest_due_first(start: Lineup) -> Order {
   claim start.can_become(result)

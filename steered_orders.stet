@@ -4,10 +4,21 @@
 import ./lineup { Lineup, Order }
 import ./typical_times { TypicalTimes }
 
+pub fn all(start: Lineup, edit times: TypicalTimes) -> List<Order> {
+  claim every order in result { start.can_become(order) }
+
+  thrifts[..].map(thrift => balanced(start, edit times, thrift))
+    + [least_detours(start, edit times)]
+}
+
+// A thrift is how many nanoseconds to spare count as much as one of service. So a low thrift
+// follows the deadlines, and a high one follows the head. Which is best depends on how overloaded
+// the queue is, so several are tried.
+const thrifts: [u16; 6] = [2, 4, 8, 16, 64, 256]
+
 // Always takes the command that best combines being quick from where the head is with having little
-// time to spare. A nanosecond of service counts as much as `thrift` nanoseconds to spare, so a low
-// thrift follows the deadlines, and a high one follows the head.
-pub fn balanced(start: Lineup, edit times: TypicalTimes, thrift: u16) -> Order {
+// time to spare.
+fn balanced(start: Lineup, edit times: TypicalTimes, thrift: u16) -> Order {
   claim start.can_become(result)
 
   queue = start.queue
@@ -32,7 +43,7 @@ pub fn balanced(start: Lineup, edit times: TypicalTimes, thrift: u16) -> Order {
 
 // Looks for a quick order, whatever the deadlines. Always taking the nearest command wastes seeks
 // when patience is short, since the head is soon called back for one that it left behind.
-pub fn least_detours(start: Lineup, edit times: TypicalTimes) -> Order {
+fn least_detours(start: Lineup, edit times: TypicalTimes) -> Order {
   claim start.can_become(result)
 
   queue = start.queue

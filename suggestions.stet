@@ -105,9 +105,6 @@ fn Predictor.cheapest_of_all(self, plain: [Step], start: Lineup) -> List<Step> f
   best
 }
 
-// Which balance is best depends on how overloaded the queue is, so several are tried.
-const thrifts: [u16; 6] = [2, 4, 8, 16, 64, 256]
-
 // Returns the steps of an order that costs no more than the plain one or either simple one. Among
 // those, it weighs their costs against how long they should take. A tie goes to the plain order.
 fn Predictor.best_of_several(self, plain: [Step], start: Lineup) -> List<Step> fails NoHistory {
@@ -117,28 +114,46 @@ fn Predictor.best_of_several(self, plain: [Step], start: Lineup) -> List<Step> f
   claim succeeds and cost_of(result) <= cost_of(plain)
   claim succeeds and @is_within_simple_orders(cost_of(result), start)
 
-  by_deadline = @steps_for(start.queue, simple_orders.soonest_due_first(start))
-  by_seek = @steps_for(start.queue, simple_orders.shortest_seek_first(start))
-  highest_cost = min(cost_of(plain), min(cost_of(by_deadline), cost_of(by_seek)))
-
   var times = TypicalTimes(@estimates)
-  var candidates: List<List<Step>> = [copy plain, by_deadline, by_seek]
-  for thrift in thrifts {
-    invariant every steps in candidates { @are_costed_steps(steps, start) }
+  baselines = [copy plain] + @steps_for_each(simple_orders.all(start), start)
+  steered = @steps_for_each(steered_orders.all(start, edit times), start)
+  best_candidate(baselines + steered, lowest_cost(baselines), start.queue, edit times)
+}
 
-    order = steered_orders.balanced(start, edit times, thrift)
-    candidates.push(@steps_for(start.queue, order))
-  }
+fn lowest_cost(candidates: [List<Step>]) -> u64 {
+  proved require every steps in candidates { steps.size <= max_queue_size }
 
-  candidates.push(@steps_for(start.queue, steered_orders.least_detours(start, edit times)))
+  candidates.map(steps => cost_of(steps)).min() else panic("there's no candidate")
+}
+
+// Picks the candidate that has the best outlook, of those that cost `highest_cost` or less.
+fn best_candidate(
+  candidates: [List<Step>],
+  highest_cost: u64,
+  queue: Queue,
+  edit times: TypicalTimes,
+) -> List<Step> {
+  proved require every steps in candidates { is_allowed(queue.requests, order_of(steps)) }
+  proved require any steps in candidates { cost_of(steps) <= highest_cost }
+  claim candidates.has(result) and cost_of(result) <= highest_cost
 
   outlooks = candidates.map(steps => Outlook {
     cost: cost_of(steps),
-    nanos: times.duration_of(steps.map(step => step.position), start.queue),
+    nanos: times.duration_of(steps.map(step => step.position), queue),
   })
 
-  overdue_count = start.queue.requests.count(request => request.deadline < start.queue.now)
-  candidates[best_outlook(outlooks, highest_cost, overdue_count)]
+  candidates[best_outlook(outlooks, highest_cost, queue.overdue_count())]
+}
+
+fn Predictor.steps_for_each(self, orders: [Order], start: Lineup) -> List<List<Step>>
+    fails NoHistory {
+  proved require @estimates.has_history()
+  proved require every order in orders { start.can_become(order) }
+  claim succeeds and result.size == orders.size and every index, steps in result {
+    order_of(steps) == orders[index] and @are_costed_steps(steps, start)
+  }
+
+  orders.map(order => @steps_for(start.queue, order))
 }
 
 fn Predictor.steps_for(self, queue: Queue, order: [Size]) -> List<Step> fails NoHistory {
