@@ -99,7 +99,7 @@ pub proof fn waiting_is_never_safer(predictor: Predictor, commands: [Command], n
       )
 
       // At least as many scenarios miss the first one's deadline, and this one's is no later.
-      forecast.less_slack_has_no_lower_chance(
+      forecast.more_late_scenarios_give_no_lower_chance(
         predictor.forecast_of(commands, ahead + 1, now),
         commands[ahead].deadline,
         predictor.forecast_of(commands, behind + 1, now),

@@ -6,7 +6,7 @@
 // A panic would cost the scheduler all that its predictor has learned.
 must only panic explicitly
 
-part suggestions, chance_proofs, ranking_proofs, suggestion_proofs
+part suggestions, risk_specs, chance_proofs, ranking_proofs, suggestion_proofs
 
 import system
 import ./all_orders { all_that_finish, comes_before }
@@ -232,14 +232,6 @@ fn Predictor.assess(self, commands: [Command], now: u64) -> List<Risk> fails NoH
   }
 
   risks
-}
-
-// One of the first `count` commands is in a bucket that has had fewer than 16 completions.
-spec fn Predictor.has_little_known(self, commands: [Command], count: Int) -> Bool {
-  any position in 0..min(count, commands.size) {
-    bucket = Bucket.of(commands[position].bytes, commands[position].seek_sectors)
-    @estimates.histogram_of(bucket).completion_count < 16
-  }
 }
 
 fn is_riskier(a: Risk, b: Risk) -> Bool {

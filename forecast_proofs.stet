@@ -9,7 +9,7 @@ pub proof fn later_deadline_has_no_higher_chance(forecast: Forecast, sooner: u64
   claim forecast.miss_chance(later) <= forecast.miss_chance(sooner)
 }
 
-pub proof fn less_slack_has_no_lower_chance(
+pub proof fn more_late_scenarios_give_no_lower_chance(
   first: Forecast,
   first_deadline: u64,
   second: Forecast,

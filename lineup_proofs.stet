@@ -74,6 +74,12 @@ pub proof fn whole_lineups_are_allowed(requests: [Request], order: [Size]) {
   }
 }
 
+proof fn rest_may_follow(lineup: Lineup) {
+  claim is_allowed(lineup.queue.requests, lineup.order + lineup.waiting)
+
+  whole_lineups_are_allowed(lineup.queue.requests, lineup.order + lineup.waiting)
+}
+
 pub proof fn allowed_orders_can_be_built(requests: [Request], order: [Size]) {
   require is_allowed(requests, order)
 

@@ -104,12 +104,6 @@ proof fn urgent_start_grows(requests: [Request], gone: [Size], needed: [Size], l
   claim is_urgent_start(requests, gone + needed, last + 1)
 }
 
-proof fn rest_may_follow(lineup: Lineup) {
-  claim is_allowed(lineup.queue.requests, lineup.order + lineup.waiting)
-
-  whole_lineups_are_allowed(lineup.queue.requests, lineup.order + lineup.waiting)
-}
-
 pub proof fn urgent_start_is_earliest(requests: [Request], start: [Size], order: [Size]) {
   require is_urgent_start(requests, start, requests.size), is_allowed(requests, order)
   require start.size <= order.size, order[..start.size] == start
