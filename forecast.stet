@@ -34,12 +34,6 @@ pub fn rounding_at(position: Size) -> Rounding {
 // scenarios. This way, any two commands have all the shuffles between them to set them apart.
 pub fn Forecast.serve(edit self, quantiles: Quantiles, position: Size) {
   claim every scenario in 0..scenario_count {
-    any start in old @finish_times {
-      @finish_times[scenario] == min(start + quantiles[scenario], u64.max_value())
-    }
-  }
-
-  claim every scenario in 0..scenario_count {
     start = (old @finish_times)[Deal.at(position).index_for(scenario)]
     @finish_times[scenario] == min(start + quantiles[scenario], u64.max_value())
   }
@@ -75,16 +69,16 @@ pub spec fn Forecast.late_count(self, deadline: u64) -> Int {
 }
 
 // Which finish time each scenario goes on from. An odd stride visits every one of them once.
-data Deal { offset: ScenarioIndex, stride: ScenarioIndex } where stride % 2 == 1
+data Deal { offset: Scenario, stride: Scenario } where stride % 2 == 1
 
 // The deal changes with the position, since one that's repeated would come back to where it began.
 fn Deal.at(position: Size) -> Deal {
   bits = random_bits(position)
-  Deal { offset: u16((bits >> 44) % scenario_count), stride: u16(bits >> 54) | 1 }
+  Deal { offset: Int((bits >> 44) % scenario_count), stride: Int(bits >> 54) | 1 }
 }
 
-fn Deal.index_for(self, scenario: Scenario) -> ScenarioIndex {
-  shuffled.indexes[(Int(@offset) + scenario * @stride) % scenario_count]
+fn Deal.index_for(self, scenario: Scenario) -> Scenario {
+  shuffled.indexes[(@offset + scenario * @stride) % scenario_count]
 }
 
 // These have to look independent from one position to the next. A multiplicative hash spreads them
@@ -94,16 +88,14 @@ fn random_bits(position: Size) -> u64 {
   rng.next()
 }
 
-type ScenarioIndex = u16 where it < scenario_count
-
-type Shuffle { indexes: [ScenarioIndex; scenario_count] }
+type Shuffle { indexes: [Scenario; scenario_count] }
   claim @indexes.all_distinct(index => index)
 
 const shuffled = shuffle_indexes()
 
 fn shuffle_indexes() -> Shuffle {
-  var indexes: [ScenarioIndex; scenario_count] = [0; scenario_count], rng = random.new(1)
-  for index in 0..scenario_count { indexes[index] = u16(index) }
+  var indexes: [Scenario; scenario_count] = [0; scenario_count], rng = random.new(1)
+  for index in 0..scenario_count { indexes[index] = index }
   rng.shuffle(edit indexes)
   Shuffle { indexes }
 }

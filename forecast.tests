@@ -1,3 +1,5 @@
+import arrays
+
 // Returns quantiles that are `slow` in `slow_count` cases of 1024, and otherwise `usual`.
 fn two_speeds(usual: u64, slow: u64, slow_count: Int) -> Quantiles {
   var quantiles = [usual; quantile_count]
@@ -19,11 +21,16 @@ test "a command that finishes right at its deadline has met it" {
   expect forecast.miss_chance(1042) == 0
 }
 
-test "every position deals each quantile once" (position: Size) {
-  var quantiles = [u64(0); quantile_count], forecast = Forecast(0)
-  for index in 0..quantile_count { quantiles[index] = u64(index) }
-  forecast.serve(quantiles, position)
-  expect forecast.finish_times.sorted() == quantiles[..]
+test "every position goes on from each finish time once, and deals each quantile once" (
+  position: Size,
+) {
+  // A finish time's quotient by 1024 is where it started, and its remainder is its quantile.
+  var indexes = [u64(0); quantile_count]
+  for index in 0..quantile_count { indexes[index] = u64(index) }
+  var forecast = Forecast { finish_times: arrays.map(indexes, index => index * 1024) }
+  forecast.serve(indexes, position)
+  expect forecast.finish_times.map(finish => finish / 1024).sorted() == indexes[..]
+  expect forecast.finish_times.map(finish => finish % 1024).sorted() == indexes[..]
 }
 
 test "a finish past the clock's end is late for all but the last deadline" {

@@ -77,7 +77,7 @@ proof fn deals_each_once(deal: Deal, times: [u64; scenario_count], limit: Int) {
   claim deal.dealt(times).count(time => time > limit) == times.count(time => time > limit)
 
   spec all = range_list(0, scenario_count)
-  spec indexes = all.map(scenario => Int(deal.index_for(scenario)))
+  spec indexes = all.map(scenario => deal.index_for(scenario))
   prove every a in 0..scenario_count {
     every b in 0..a { indexes[a] != indexes[b] }
   } by {

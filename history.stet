@@ -66,35 +66,34 @@ fn read_completions(path: Path, visit: fn(Completion)) {
         fail LoadError.canceled
       }
 
-      line = current_line(lines)
+      line = without_mark(lines.line(), lines.number)
       if not is_blank_or_comment(line) {
         visit(parse_line(line) else fail LoadError.bad_line(lines.number))
       }
     }
   })
 
-  // A line with no newline may be cut off or still being written, so its numbers can't be trusted.
-  // A power cut can leave zeros after it.
+  // A last line with no newline may be cut off or still being written, so it's left out.
   if lines.next_from_buffer(edit unread, ended: true)
-      and not is_cut_off_in_mark(lines)
-      and not could_begin_a_line(current_line(lines).trim_end_chars("\u{0}")) {
+      and not could_be_cut_off(lines.line(), lines.number) {
     fail LoadError.bad_line(lines.number)
   }
 }
 
 const byte_order_mark = "\u{feff}"
 
-fn current_line(lines: LineReader) -> [u8] {
-  line = lines.line()
-  if lines.number == 1 { line.strip_prefix(byte_order_mark) else line } else { line }
+// Only the first line may begin with a byte-order mark.
+fn without_mark(line: [u8], line_number: Int) -> [u8] {
+  if line_number == 1 { line.strip_prefix(byte_order_mark) else line } else { line }
 }
 
-fn is_cut_off_in_mark(lines: LineReader) -> Bool {
-  lines.number == 1 and byte_order_mark.bytes.starts_with(lines.line().trim_end_chars("\u{0}"))
-}
-
-fn could_begin_a_line(start: [u8]) -> Bool {
-  is_blank_or_comment(start)
+// A good file can be cut off at any byte: inside its byte-order mark, in a blank line or a comment,
+// or among a line's three numbers. A power cut can also leave zeros where the rest should be.
+fn could_be_cut_off(line: [u8], line_number: Int) -> Bool {
+  written = line.trim_end_chars("\u{0}")
+  start = without_mark(written, line_number)
+  (line_number == 1 and byte_order_mark.bytes.starts_with(written))
+    or is_blank_or_comment(start)
     or (start.words().count() <= 3 and start.words().all(word => word.to_u64() is not none))
 }
 
