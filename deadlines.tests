@@ -1,8 +1,7 @@
 import random
 import sim
 import system { FakeDisk }
-
-const millisecond: u64 = 1_000_000
+import ./samples { millisecond }
 
 // Records completions of 4 KiB commands that needed no seek.
 fn Predictor.record_small(edit self, milliseconds: u64, times: Int = 1) {

@@ -1,15 +1,14 @@
 import sim
 import ./order_model { Crowded, allowed_next, with_urgent }
+import ./samples { read_at, write_at }
 
-fn read_at(first_sector: u64, patience: u64 = 2000) -> Request {
-  Request { first_sector, bytes: 4096, is_write: false, deadline: 0, patience, is_urgent: false }
+fn start_for(requests: [Request], urgent: [Size]) -> List<Size> {
+  Lineup.urgent_first(Queue(with_urgent(requests, urgent), now: 0, head: 0)).order
 }
 
-fn write_at(first_sector: u64) -> Request { Request { ..read_at(first_sector), is_write: true } }
-
 test "a command waits for every clashing one ahead of it" {
-  queue = [read_at(0), read_at(4), write_at(7), read_at(14)]
-  var lineup = Lineup(Queue(queue, 0, 0))
+  requests = [read_at(0), read_at(4), write_at(7), read_at(14)]
+  var lineup = Lineup(Queue(requests, now: 0, head: 0))
   for (choices, next) in [([0, 1][..], 1), ([0][..], 0), ([2][..], 2), ([3][..], 3)] {
     expect lineup.choices() == choices
     lineup.add(next)
@@ -19,8 +18,8 @@ test "a command waits for every clashing one ahead of it" {
 }
 
 test "once a command's patience is used up, only it and those ahead of it may go" {
-  queue = [read_at(0), read_at(0, patience: 1), read_at(0), read_at(0)]
-  var lineup = Lineup(Queue(queue, 0, 0))
+  requests = [read_at(0), read_at(0, patience: 1), read_at(0), read_at(0)]
+  var lineup = Lineup(Queue(requests, now: 0, head: 0))
   lineup.add(3)
   expect lineup.choices() == [0, 1]
   lineup.add(1)
@@ -28,30 +27,26 @@ test "once a command's patience is used up, only it and those ahead of it may go
 }
 
 test "the choices are just the commands that the rules allow next" (commands: List<Crowded>) {
-  queue = commands.map(command => command.request())
-  var lineup = Lineup(Queue(queue, 0, 0))
-  for _ in queue {
-    expect lineup.choices() == allowed_next(queue, lineup.order)
+  requests = commands.map(command => command.request())
+  var lineup = Lineup(Queue(requests, now: 0, head: 0))
+  for _ in requests {
+    expect lineup.choices() == allowed_next(requests, lineup.order)
     lineup.add(sim.one_of(lineup.choices()))
   }
 
   expect lineup.choices().is_empty()
 }
 
-fn start_for(queue: [Request], urgent: [Size]) -> List<Size> {
-  Lineup.urgent_first(Queue(with_urgent(queue, urgent), 0, 0)).order
-}
-
 test "urgent commands start an order, in the queue's order" {
-  queue = [read_at(0), write_at(8), read_at(16), read_at(24)]
-  expect start_for(queue, []).is_empty()
-  expect start_for(queue, [1, 3]) == [1, 3]
-  expect start_for(queue, [0, 1, 2, 3]) == [0, 1, 2, 3]
+  requests = [read_at(0), write_at(8), read_at(16), read_at(24)]
+  expect start_for(requests, []).is_empty()
+  expect start_for(requests, [1, 3]) == [1, 3]
+  expect start_for(requests, [0, 1, 2, 3]) == [0, 1, 2, 3]
 }
 
 test "an urgent command takes along what it clashes with, and what that clashes with" {
-  queue = [read_at(100), read_at(0), write_at(4), read_at(8), read_at(8)]
-  expect start_for(queue, [4]) == [1, 2, 4]
+  requests = [read_at(100), read_at(0), write_at(4), read_at(8), read_at(8)]
+  expect start_for(requests, [4]) == [1, 2, 4]
 }
 
 test "an urgent command takes along those whose patience it would exceed" {
@@ -70,10 +65,10 @@ test "what only a later urgent command has to wait for doesn't delay an earlier 
 }
 
 test "no allowed order has the urgent commands earlier" (commands: [Crowded; 6], marks: [Bool; 6]) {
-  requests = commands.map(command => command.request())
-  queue = with_urgent(requests, order_model.positions_of(requests).filter(at => marks[at]))
-  plain = order_model.plain_by_search(queue)
-  lineup = Lineup.urgent_first(Queue(queue, 0, 0))
-  expect lineup.order == order_model.start_of(queue, plain)
+  unmarked = commands.map(command => command.request())
+  requests = with_urgent(unmarked, order_model.positions_of(unmarked).filter(at => marks[at]))
+  plain = order_model.plain_by_search(requests)
+  lineup = Lineup.urgent_first(Queue(requests, now: 0, head: 0))
+  expect lineup.order == order_model.start_of(requests, plain)
   expect lineup.with_the_rest() == plain
 }

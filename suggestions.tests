@@ -3,9 +3,7 @@ import ./history { Completion }
 import ./lineup { Lineup }
 import ./order_model { Crowded, positions_of, seeks_of, with_urgent }
 import ./requests { Queue, Request }
-
-const millisecond: u64 = 1_000_000
-const far: u64 = 1_000_000
+import ./samples { far, flush_at, millisecond, read_at, urgent, write_at }
 
 // A drive whose 4 KiB commands take 1 ms with no seek, and 10 ms with a long one.
 fn two_speeds() -> Predictor {
@@ -18,18 +16,14 @@ fn two_speeds() -> Predictor {
   predictor
 }
 
-fn read_at(first_sector: u64, due_milliseconds: u64? = none) -> Request {
-  deadline = due_milliseconds.map(due => due * millisecond) else u64.max_value()
-  Request { first_sector, bytes: 4096, is_write: false, deadline, patience: 2000, is_urgent: false }
-}
-
 fn Suggestion.order(self) -> List<Size> { @steps.map(step => step.position) }
 fn Suggestion.seeks(self) -> List<u64> { @steps.map(step => step.seek_sectors) }
 fn Suggestion.chances(self) -> List<Int> { @steps.map(step => Int(step.chance)) }
 fn Suggestion.costs(self) -> (Int, Int) { (Int(@original_cost), Int(@cost)) }
 
 test "near commands that are due soon go ahead of a far one that can wait" {
-  suggestion = two_speeds().suggest([read_at(far, 30), read_at(0, 5), read_at(8, 5)], 0, 0)
+  suggestion = two_speeds()
+    .suggest([read_at(far, due_ms: 30), read_at(0, due_ms: 5), read_at(8, due_ms: 5)], 0, 0)
   expect suggestion.order() == [1, 2, 0]
   expect suggestion.seeks() == [0, 0, 999_984]
   expect suggestion.chances() == [0, 0, 0]
@@ -38,7 +32,7 @@ test "near commands that are due soon go ahead of a far one that can wait" {
 }
 
 test "no more commands go ahead of one than its patience allows" {
-  var queue = [Request { ..read_at(far, 30), patience: 1 }, read_at(0, 5), read_at(8, 5)]
+  var queue = [read_at(far, due_ms: 30, patience: 1), read_at(0, due_ms: 5), read_at(8, due_ms: 5)]
   one_ahead = two_speeds().suggest(queue, 0, 0)
   expect one_ahead.order() == [1, 0, 2]
   expect one_ahead.seeks() == [0, 999_992, 1_000_000]
@@ -51,7 +45,7 @@ test "no more commands go ahead of one than its patience allows" {
 }
 
 test "a read passes a write only if they share no sector" {
-  var queue = [Request { ..read_at(0, 30), is_write: true }, read_at(8, 1)]
+  var queue = [write_at(0, due_ms: 30), read_at(8, due_ms: 1)]
   apart = two_speeds().suggest(queue, now: 0, head: 8)
   expect apart.order() == [1, 0] and apart.costs() == (10_000, 0) and apart.is_guess
 
@@ -64,17 +58,17 @@ test "a read passes a write only if they share no sector" {
 }
 
 test "the queue's own order stays unless another costs strictly less" {
-  cheaper = two_speeds().suggest([read_at(far, 5), read_at(0, 5)], 0, 0)
+  cheaper = two_speeds().suggest([read_at(far, due_ms: 5), read_at(0, due_ms: 5)], 0, 0)
   expect cheaper.order() == [1, 0]
   expect cheaper.chances() == [0, 10_000]
   expect cheaper.costs() == (20_000, 10_000)
 
-  tied = two_speeds().suggest([read_at(far, 5), read_at(0, 20)], 0, 0)
+  tied = two_speeds().suggest([read_at(far, due_ms: 5), read_at(0, due_ms: 20)], 0, 0)
   expect tied.order() == [0, 1] and tied.costs() == (10_000, 10_000)
 }
 
 test "a write with no deadline goes early for the read that waits on it" {
-  queue = [read_at(far), Request { ..read_at(0), is_write: true }, read_at(0, 3)]
+  queue = [read_at(far), write_at(0), read_at(0, due_ms: 3)]
   suggestion = two_speeds().suggest(queue, 0, 0)
   expect suggestion.order() == [1, 2, 0]
   expect suggestion.seeks() == [0, 8, 999_992]
@@ -83,13 +77,13 @@ test "a write with no deadline goes early for the read that waits on it" {
 }
 
 test "a suggestion is a guess if only the original order's chances are" {
-  suggestion = two_speeds().suggest([read_at(8, 30), read_at(0, 1)], 0, 0)
+  suggestion = two_speeds().suggest([read_at(8, due_ms: 30), read_at(0, due_ms: 1)], 0, 0)
   expect suggestion.order() == [1, 0]
   expect suggestion.is_guess and suggestion.steps.all(step => not step.is_guess)
 }
 
 test "the longest queue's far command goes last, or as late as its patience allows" {
-  var queue = List.filled_by(1023, index => read_at(8 * u64(index), u64(index) + 1))
+  var queue = List.filled_by(1023, index => read_at(8 * u64(index), due_ms: u64(index) + 1))
   queue.insert(0, read_at(far))
   patient = two_speeds().suggest(queue, 0, 0)
   expect patient.order() == positions_of(queue)[1..] + [0]
@@ -109,8 +103,11 @@ test "the failures are checked in order: too long, past the last sector, no hist
   queue = [read_at(0), read_at(last - 7), read_at(last)][..]
   expect predictor.suggest(queue, 0, 0) fails :past_last_sector(1)
   expect predictor.suggest(queue + List.filled(1022, read_at(0)), 0, 0) fails :too_long
-  expect Predictor()
-    .suggest([read_at(far, 30), read_at(0, 5), read_at(8, 5)], 0, 0) fails :no_history
+  expect Predictor().suggest(
+    [read_at(far, due_ms: 30), read_at(0, due_ms: 5), read_at(8, due_ms: 5)],
+    0,
+    0,
+  ) fails :no_history
 }
 
 test "an empty queue gets an empty order, even with no history" {
@@ -188,9 +185,9 @@ test "a suggestion is allowed, has a ranking's chances, and is no worse than the
   uneven_drive().expect_a_sound_suggestion(queue, u64(now) * 100, head)
 }
 
-test "so is one with urgent commands" (commands: List<Crowded>, urgent: List<u8>, head: u8) {
+test "so is one with urgent commands" (commands: List<Crowded>, marks: List<u8>, head: u8) {
   queue = commands.map(command => command.request())
-  marked: List<Size> = urgent.first_items(3).map(at => Int(at) % max(queue.size, 1))
+  marked: List<Size> = marks.first_items(3).map(at => Int(at) % max(queue.size, 1))
   uneven_drive().expect_a_sound_suggestion(with_urgent(queue, marked), 0, head)
 }
 
@@ -210,12 +207,12 @@ test "up to five commands get the cheapest allowed order, and a tie goes to the 
 
 test "with urgent commands, it's the cheapest that begins as the plain order does" (
   commands: [Crowded; 5],
-  urgent: [u8; 2],
+  marks: [u8; 2],
   head: u8,
 ) {
   predictor = uneven_drive()
   for size in 1..=5 {
-    marked: List<Size> = urgent.map(at => Int(at) % 5)
+    marked: List<Size> = marks.map(at => Int(at) % 5)
     queue = with_urgent(commands[..size].map(command => command.request()), marked)
     start = order_model.start_of(queue, order_model.plain_by_search(queue))
     allowed = order_model.all_orders(queue).filter(order => {
@@ -230,19 +227,19 @@ test "with urgent commands, it's the cheapest that begins as the plain order doe
 
 test "five commands get an order that neither simple one finds" {
   queue = [
-    read_at(far + 8, 12),
-    read_at(far, 15),
-    read_at(0, 2),
-    read_at(8, 2),
-    read_at(2 * far, 1),
+    read_at(far + 8, due_ms: 12),
+    read_at(far, due_ms: 15),
+    read_at(0, due_ms: 2),
+    read_at(8, due_ms: 2),
+    read_at(2 * far, due_ms: 1),
   ]
   suggestion = two_speeds().suggest(queue, 0, 0)
   expect suggestion.order() == [2, 3, 0, 1, 4] and suggestion.cost == 10_000
 }
 
 test "in a longer queue, a hopeless command waits and a near one that can wait does too" {
-  var queue = List.filled_by(6, index => read_at(far + 8 * u64(index), 10 + u64(index)))
-  queue.extend([read_at(0, 900), read_at(3 * far, 5)])
+  var queue = List.filled_by(6, index => read_at(far + 8 * u64(index), due_ms: 10 + u64(index)))
+  queue.extend([read_at(0, due_ms: 900), read_at(3 * far, due_ms: 5)])
   suggestion = two_speeds().suggest(queue.reversed(), 0, 0)
   expect suggestion.order()[..6] == [7, 6, 5, 4, 3, 2] and suggestion.cost == 10_000
 }
@@ -274,15 +271,15 @@ test "any numbers get a sound suggestion, unless the head would pass the last se
   expect suggestion.original_cost == unhurried.original_cost
 }
 
-fn urgent(request: Request) -> Request { Request { ..request, is_urgent: true } }
-
 test "an urgent command stays first, though others miss for it" {
-  suggestion = two_speeds().suggest([urgent(read_at(far, 30)), read_at(0, 5), read_at(8, 5)], 0, 0)
+  suggestion = two_speeds()
+    .suggest([urgent(read_at(far, due_ms: 30)), read_at(0, due_ms: 5), read_at(8, due_ms: 5)], 0, 0)
   expect suggestion.order() == [0, 1, 2] and suggestion.costs() == (20_000, 20_000)
 }
 
 test "an urgent command moves up, and the original cost shows what the hurry costs" {
-  suggestion = two_speeds().suggest([read_at(0, 5), read_at(8, 5), urgent(read_at(far))], 0, 0)
+  suggestion =
+    two_speeds().suggest([read_at(0, due_ms: 5), read_at(8, due_ms: 5), urgent(read_at(far))], 0, 0)
   expect suggestion.order() == [2, 0, 1]
   expect suggestion.seeks() == [1_000_000, 1_000_008, 0]
   expect suggestion.chances() == [0, 10_000, 10_000]
@@ -291,7 +288,7 @@ test "an urgent command moves up, and the original cost shows what the hurry cos
 }
 
 test "behind an urgent command, the rest stay as they were unless that costs more" {
-  var queue = [read_at(0, 30), read_at(far + 8, 11), urgent(read_at(far))]
+  var queue = [read_at(0, due_ms: 30), read_at(far + 8, due_ms: 11), urgent(read_at(far))]
   cheaper = two_speeds().suggest(queue, 0, 0)
   expect cheaper.order() == [2, 1, 0] and cheaper.costs() == (0, 0)
   expect cheaper.seeks() == [1_000_000, 0, 1_000_016]
@@ -302,7 +299,7 @@ test "behind an urgent command, the rest stay as they were unless that costs mor
 }
 
 test "urgent commands keep the queue's order, whatever their deadlines" {
-  queue = [read_at(8), read_at(far, 30), read_at(0, 1)]
+  queue = [read_at(8), read_at(far, due_ms: 30), read_at(0, due_ms: 1)]
   two = two_speeds().suggest(with_urgent(queue, [1, 2]), 0, 0)
   expect two.order() == [1, 2, 0]
   expect two.chances() == [0, 10_000, 0]
@@ -316,7 +313,7 @@ test "urgent commands keep the queue's order, whatever their deadlines" {
 }
 
 test "an urgent write goes first even if it's already late" {
-  queue = [read_at(0, 6), urgent(Request { ..read_at(far, 4), is_write: true })]
+  queue = [read_at(0, due_ms: 6), urgent(write_at(far, due_ms: 4))]
   suggestion = two_speeds().suggest(queue, now: 5 * millisecond, head: 0)
   expect suggestion.order() == [1, 0]
   expect suggestion.chances() == [10_000, 10_000]
@@ -324,7 +321,7 @@ test "an urgent write goes first even if it's already late" {
 }
 
 test "the longest queue's last command goes first if it's urgent" {
-  near = List.filled_by(1022, index => read_at(8 * u64(index + 1), u64(index) + 2))
+  near = List.filled_by(1022, index => read_at(8 * u64(index + 1), due_ms: u64(index) + 2))
   queue = [read_at(far)] + near + [urgent(read_at(0))]
   suggestion = two_speeds().suggest(queue, 0, 0)
   expect suggestion.order() == [1023] + positions_of(queue)[1..1023] + [0]
@@ -333,39 +330,37 @@ test "the longest queue's last command goes first if it's urgent" {
 }
 
 test "an urgent read never passes the write of what it reads, which moves up with it" {
-  queue = [read_at(0, 1), Request { ..read_at(far), is_write: true }, urgent(read_at(far))]
+  queue = [read_at(0, due_ms: 1), write_at(far), urgent(read_at(far))]
   suggestion = two_speeds().suggest(queue, 0, 0)
   expect suggestion.order() == [1, 2, 0] and suggestion.costs() == (0, 10_000)
 }
 
 test "an urgent command never passes one that has no patience left" {
-  queue = [read_at(0, 1), Request { ..read_at(8), patience: 0 }, urgent(read_at(far))]
+  queue = [read_at(0, due_ms: 1), read_at(8, patience: 0), urgent(read_at(far))]
   expect two_speeds().suggest(queue, 0, 0).order() == [1, 2, 0]
 }
 
 test "the mark on the whole doesn't look at a plain order that isn't suggested" {
   // Only the plain order has a short seek, from position 2 to position 0.
-  queue = [read_at(far + 16, 30), read_at(2 * far, 20), urgent(read_at(far))]
+  queue = [read_at(far + 16, due_ms: 30), read_at(2 * far, due_ms: 20), urgent(read_at(far))]
   suggestion = two_speeds().suggest(queue, 0, 0)
   expect suggestion.order() == [2, 1, 0] and not suggestion.is_guess
 }
 
 test "a longer queue's search allows for the time that the urgent commands take" {
   // Position 1 would be on time if it went first, but is hopeless behind the urgent one.
-  near = List.filled_by(4, index => read_at(far + 8 * u64(index + 1), 21 + u64(index)))
-  queue = [read_at(far + 40, 900), read_at(3 * far, 15), read_at(5 * far, 30)] + near
+  near = List.filled_by(4, index => read_at(far + 8 * u64(index + 1), due_ms: 21 + u64(index)))
+  queue = [
+    read_at(far + 40, due_ms: 900),
+    read_at(3 * far, due_ms: 15),
+    read_at(5 * far, due_ms: 30),
+  ] + near
   suggestion = two_speeds().suggest(queue + [urgent(read_at(far))], 0, 0)
   expect suggestion.order()[0] == 7 and suggestion.cost == 10_000
 }
 
-fn write_at(first_sector: u64, due_milliseconds: u64? = none) -> Request {
-  Request { ..read_at(first_sector, due_milliseconds), is_write: true }
-}
-
-fn of_size_0(request: Request) -> Request { Request { ..request, bytes: 0 } }
-
 test "a flush never passes a write, though it may pass a read" {
-  flush = of_size_0(write_at(0, 2))
+  flush = flush_at(0, due_ms: 2)
   held = two_speeds().suggest([write_at(far), flush], 0, 0)
   expect held.order() == [0, 1] and held.costs() == (10_000, 10_000)
 
@@ -374,22 +369,22 @@ test "a flush never passes a write, though it may pass a read" {
 }
 
 test "a read of size 0 is no flush" {
-  suggestion = two_speeds().suggest([write_at(far), of_size_0(read_at(0, 2))], 0, 0)
+  suggestion = two_speeds().suggest([write_at(far), read_at(0, bytes: 0, due_ms: 2)], 0, 0)
   expect suggestion.order() == [1, 0] and suggestion.costs() == (10_000, 0)
 }
 
 test "no write passes a flush, though a read may" {
-  flush = of_size_0(write_at(far))
-  passed = two_speeds().suggest([flush, read_at(0, 2)], 0, 0)
+  flush = flush_at(far)
+  passed = two_speeds().suggest([flush, read_at(0, due_ms: 2)], 0, 0)
   expect passed.order() == [1, 0] and passed.costs() == (10_000, 0)
 
-  write = each(write_at(0, 2), of_size_0(write_at(0, 2)), urgent(write_at(0, 2)))
+  write = each(write_at(0, due_ms: 2), flush_at(0, due_ms: 2), urgent(write_at(0, due_ms: 2)))
   held = two_speeds().suggest([flush, write], 0, 0)
   expect held.order() == [0, 1] and held.costs() == (10_000, 10_000)
 }
 
 test "an urgent flush takes the writes ahead of it along" {
-  queue = [read_at(8), write_at(far), urgent(of_size_0(write_at(0)))]
+  queue = [read_at(8), write_at(far), urgent(flush_at(0))]
   suggestion = two_speeds().suggest(queue, 0, 0)
   expect suggestion.order() == [1, 2, 0]
   expect suggestion.seeks() == [1_000_000, 1_000_008, 8]
@@ -413,7 +408,7 @@ fn with_long_seeks(times: [u64]) -> Predictor {
 // The first is hopeless, and the other five are on time only if they go ahead of it.
 fn five_behind_a_hopeless_one() -> List<Request> {
   [Request { ..read_at(0), deadline: millisecond / 2 }]
-    + List.filled_by(5, k => read_at(far + 8 * u64(k), 10 + u64(k)))
+    + List.filled_by(5, k => read_at(far + 8 * u64(k), due_ms: 10 + u64(k)))
 }
 
 test "one stall in a young bucket doesn't make its commands look hopeless, but is in their cost" {
@@ -426,7 +421,7 @@ test "one stall in a young bucket doesn't make its commands look hopeless, but i
 }
 
 test "overdue reads that zigzag between two streams are served a stream at a time" {
-  queue = List.filled_by(32, at => read_at(u64(at % 2) * far + 8 * u64(at / 2), 0))
+  queue = List.filled_by(32, at => read_at(u64(at % 2) * far + 8 * u64(at / 2), due_ms: 0))
   suggestion = two_speeds().suggest(queue, now: 1000 * millisecond, head: 0)
   expect suggestion.costs() == (320_000, 320_000)
   expect suggestion.seeks().count(seek => seek > 1000) == 1
@@ -472,7 +467,7 @@ test "of orders that cost the same, over five commands get the one that finishes
 // at 100 ms.
 fn five_near_and_a_far_one(first_deadline: u64) -> List<Request> {
   near = [read_at(8), read_at(16), read_at(24), read_at(32)][..]
-  [Request { ..read_at(0), deadline: first_deadline }] + near + [read_at(far, 110)]
+  [Request { ..read_at(0), deadline: first_deadline }] + near + [read_at(far, due_ms: 110)]
 }
 
 test "a command that's due just now isn't overdue, so the cheapest order wins" {
@@ -493,7 +488,7 @@ test "with an overdue command, a cheaper order is passed over for a quicker one"
 
 test "the order with the least detours can be the one that's suggested" {
   sectors: List<u64> = [0, 2 * far, far, 2 * far + 8, 8, 16]
-  queue = sectors.map(sector => Request { ..read_at(sector), patience: 1 })
+  queue = sectors.map(sector => read_at(sector, patience: 1))
   suggestion = two_speeds().suggest(queue, 0, 0)
   expect suggestion.order() == [0, 1, 3, 2, 4, 5] and suggestion.costs() == (0, 0)
   expect suggestion.seeks() == [0, 1_999_992, 0, 1_000_016, 1_000_000, 0]
@@ -503,7 +498,7 @@ test "the order with the least detours can be the one that's suggested" {
 }
 
 test "in a longer queue, writes move on each side of a flush, and never across it" {
-  flush = of_size_0(write_at(far + 16))
+  flush = flush_at(far + 16)
   queue = [write_at(far), write_at(0), write_at(far + 8), flush, write_at(8), write_at(far + 16)]
   suggestion = two_speeds().suggest(queue, 0, 0)
   expect suggestion.order() == [1, 0, 2, 3, 5, 4] and suggestion.costs() == (0, 0)

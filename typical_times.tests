@@ -1,3 +1,5 @@
+import ./samples { read_at }
+
 const small = Bucket.of(4096, 0)
 const distant = Bucket.of(4096, 1 << 30)
 
@@ -22,16 +24,7 @@ test "an order takes the sum of its commands' typical times, each with its own s
   estimates.record(small, 1000)
   estimates.record(distant, 50_000)
 
-  near = Request {
-    first_sector: 0,
-    bytes: 4096,
-    is_write: false,
-    deadline: 0,
-    patience: 1,
-    is_urgent: false,
-  }
-
-  requests = [near, Request { ..near, first_sector: 1 << 30 }]
+  requests = [read_at(0), read_at(1 << 30)]
   var times = TypicalTimes(estimates)
   expect times.duration_of([], Queue(requests, now: 0, head: 0)) == 0
   expect times.duration_of([0, 1], Queue(requests, now: 0, head: 0)) == 51_000
