@@ -1,8 +1,9 @@
 //! Follows the suggestions while reads keep arriving. Run with `--nocapture` to see the numbers.
 
-mod disk;
+mod common;
 
-use disk::{end_of, Disk, MILLISECOND};
+use common::seeking_disk::{end_of, SeekingDisk};
+use common::MILLISECOND;
 use std::thread;
 use stet_deadlines::{Predictor, Request};
 
@@ -23,14 +24,14 @@ fn shortest_seek(_: &Predictor, waiting: &[Request], _: u64, head: u64) -> usize
 /// Serves 3,000 reads that arrive at random times, and returns how many missed their deadlines. The
 /// arrivals depend on the seed, and not on the policy.
 fn misses_in_a_run(seed: u64, mean_gap_ms: f64, patience: u64, policy: Policy) -> u64 {
-    let mut disk = Disk { random_state: seed };
+    let mut disk = SeekingDisk::new(seed);
     let mut predictor = disk.teach_a_predictor();
     let (reads, mut head) = disk.draw_a_queue(3000);
     let mut arrival = 0;
     let arrivals = reads.into_iter().map(|read| {
-        let uniform = (1 + disk.below(1 << 40)) as f64 / (1u64 << 40) as f64;
+        let uniform = (1 + disk.random.below(1 << 40)) as f64 / (1u64 << 40) as f64;
         arrival += (-uniform.ln() * mean_gap_ms * MILLISECOND as f64) as u64;
-        let deadline = arrival + 10 * MILLISECOND + disk.below(374 * MILLISECOND);
+        let deadline = arrival + 10 * MILLISECOND + disk.random.below(374 * MILLISECOND);
         (arrival, Request { deadline, patience, ..read })
     });
     let mut arrivals = arrivals.collect::<Vec<_>>().into_iter().peekable();

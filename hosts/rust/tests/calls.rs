@@ -1,5 +1,8 @@
 //! Calls the built library as a scheduler would.
 
+mod common;
+
+use common::read;
 use std::{fs, future::poll_fn, future::Future, path::Path, sync::RwLock, task::Poll, thread};
 use stet_deadlines::{stet, Command, Completion, LoadError, Predictor, Request, SuggestError};
 
@@ -73,16 +76,9 @@ fn the_small_scheduler_says_why_it_cannot_start() {
 /// This is the README's example.
 #[test]
 fn an_urgent_command_goes_first_and_keeps_its_mark() {
-    let read = |first_sector, deadline| Request {
-        first_sector,
-        bytes: 4096,
-        is_write: false,
-        deadline,
-        patience: 8,
-        is_urgent: false,
-    };
     let page_fault = Request { is_urgent: true, ..read(800_000_000, u64::MAX) };
-    let queue = [read(0, 5_000_000), read(8, 5_000_000), page_fault];
+    let queue = [read(0, 5_000_000), read(8, 5_000_000), page_fault]
+        .map(|request| Request { patience: 8, ..request });
     let suggestion = load("history.txt").unwrap().suggest(&queue, 0, 0).unwrap();
     let steps = suggestion.steps.iter().map(|step| (step.position, step.request.is_urgent));
     assert_eq!(steps.collect::<Vec<_>>(), [(2, true), (0, false), (1, false)]);
@@ -95,15 +91,8 @@ fn each_failure_to_suggest_is_told_apart() {
 
     let predictor = Predictor::new().unwrap();
     let suggest = |sectors: &[u64]| {
-        let read = |&first_sector| Request {
-            first_sector,
-            bytes: 1,
-            is_write: false,
-            deadline: 0,
-            patience: 0,
-            is_urgent: false,
-        };
-        predictor.suggest(&sectors.iter().map(read).collect::<Vec<_>>(), 0, 0)
+        let one_byte = |&sector| Request { bytes: 1, patience: 0, ..read(sector, 0) };
+        predictor.suggest(&sectors.iter().map(one_byte).collect::<Vec<_>>(), 0, 0)
     };
     assert!(matches!(suggest(&[u64::MAX; 1025]), Err(Failed(SuggestError::TooLong))));
     assert!(matches!(
@@ -213,12 +202,9 @@ fn some_threads_record_while_others_rank() {
 fn threads_that_ask_at_once_get_the_same_suggestion_and_change_nothing() {
     let predictor = load("history.txt").unwrap();
     let queue = (0..12).map(|index| Request {
-        first_sector: index % 3 * 400_000_000 + index / 3 * 8,
-        bytes: 4096,
         is_write: index % 2 == 0,
-        deadline: (12 - index) * 5_000_000,
         patience: 6,
-        is_urgent: false,
+        ..read(index % 3 * 400_000_000 + index / 3 * 8, (12 - index) * 5_000_000)
     });
     let queue: Vec<_> = queue.collect();
     let alone = predictor.suggest(&queue, 0, 0).unwrap();

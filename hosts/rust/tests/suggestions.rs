@@ -1,12 +1,13 @@
 //! Tries suggested orders on a simulated hard disk. Run with `--nocapture` to see the numbers.
 
-mod disk;
+mod common;
 
-use disk::{by_shortest_seek, end_of, Disk, MILLISECOND};
+use common::seeking_disk::{by_shortest_seek, end_of, SeekingDisk};
+use common::MILLISECOND;
 use std::time::{Duration, Instant};
 use stet_deadlines::{Completion, Predictor, Request};
 
-impl Disk {
+impl SeekingDisk {
     fn count_misses(&mut self, queue: &[Request], head: u64) -> usize {
         let mut clock = 0;
         let late = self.serve(queue, head).into_iter().zip(queue).filter(|(done, request)| {
@@ -33,8 +34,8 @@ impl Disk {
 
 #[test]
 fn suggestions_miss_far_fewer_deadlines_than_the_shortest_seek() {
-    for random_state in 1..=5 {
-        let mut disk = Disk { random_state };
+    for seed in 1..=5 {
+        let mut disk = SeekingDisk::new(seed);
         let predictor = disk.teach_a_predictor();
         let (suggested, nearest) = disk.compare(&predictor, 32, 100);
         assert!((700..=900).contains(&nearest));
@@ -44,7 +45,7 @@ fn suggestions_miss_far_fewer_deadlines_than_the_shortest_seek() {
 
 #[test]
 fn so_do_those_for_longer_queues_and_after_a_stall() {
-    let mut disk = Disk { random_state: 6 };
+    let mut disk = SeekingDisk::new(6);
     let mut predictor = disk.teach_a_predictor();
     for (length, queues) in [(128, 20), (1024, 3)] {
         let (suggested, nearest) = disk.compare(&predictor, length, queues);
@@ -59,8 +60,8 @@ fn so_do_those_for_longer_queues_and_after_a_stall() {
 
 #[test]
 fn so_do_those_that_begin_with_an_urgent_read() {
-    for random_state in 1..=5 {
-        let mut disk = Disk { random_state };
+    for seed in 1..=5 {
+        let mut disk = SeekingDisk::new(seed);
         let predictor = disk.teach_a_predictor();
         let (mut suggested, mut nearest) = (0, 0);
         for _ in 0..100 {
@@ -104,7 +105,7 @@ fn with_urgent(queue: &[Request], is_urgent: impl Fn(usize) -> bool) -> Vec<Requ
 
 #[test]
 fn an_ordinary_queue_gets_its_suggestion_in_time() {
-    let mut disk = Disk { random_state: 7 };
+    let mut disk = SeekingDisk::new(7);
     let predictor = disk.teach_a_predictor();
     for (length, limit_ms) in [(5, 5), (32, 5), (1024, 250)] {
         let (queue, head) = disk.draw_a_queue(length);
@@ -116,7 +117,7 @@ fn an_ordinary_queue_gets_its_suggestion_in_time() {
 /// next, or for those with no patience.
 #[test]
 fn a_queue_whose_urgent_commands_are_held_back_gets_its_suggestion_in_time() {
-    let mut disk = Disk { random_state: 10 };
+    let mut disk = SeekingDisk::new(10);
     let predictor = disk.teach_a_predictor();
     for (length, limit_ms) in [(32, 5), (1024, 250)] {
         let (mut queue, head) = disk.draw_a_queue(length);
@@ -139,12 +140,12 @@ fn a_queue_whose_urgent_commands_are_held_back_gets_its_suggestion_in_time() {
 /// whose buckets all have to borrow.
 #[test]
 fn an_awkward_queue_gets_its_suggestion_in_time() {
-    let mut disk = Disk { random_state: 8 };
+    let mut disk = SeekingDisk::new(8);
     let mut predictor = Predictor::new().unwrap();
     for (size, distance) in (0..16).step_by(2).flat_map(|s| (0..39).map(move |d| (s, d))) {
         for count in 0..2000 {
             let bin_start = (16 + count * 7 % 16) << (6 + count * 7 / 16 % 26);
-            let service_nanos = bin_start + disk.below(bin_start / 32);
+            let service_nanos = bin_start + disk.random.below(bin_start / 32);
             let (bytes, seek_sectors) = (512 << size, 1 << distance);
             predictor.record(&Completion { bytes, seek_sectors, service_nanos }).unwrap();
         }
@@ -153,9 +154,9 @@ fn an_awkward_queue_gets_its_suggestion_in_time() {
     for (length, limit_ms) in [(32, 10), (1024, 250)] {
         let queue = (0..length).map(|index| Request {
             first_sector: (1 << (15 + index % 25)) + ((index / 25) << 15),
-            bytes: 1024 << (2 * disk.below(8)),
+            bytes: 1024 << (2 * disk.random.below(8)),
             is_write: true,
-            deadline: disk.below(length * 5000 * MILLISECOND),
+            deadline: disk.random.below(length * 5000 * MILLISECOND),
             patience: u64::MAX,
             is_urgent: false,
         });
@@ -171,12 +172,12 @@ fn an_awkward_queue_gets_its_suggestion_in_time() {
 /// The most awkward history that has been found. Its times fall in the bins at random.
 #[test]
 fn a_queue_with_the_most_awkward_history_gets_its_suggestion_in_time() {
-    let mut disk = Disk { random_state: 9 };
+    let mut disk = SeekingDisk::new(9);
     let mut predictor = Predictor::new().unwrap();
     for (size, distance) in (1..16).step_by(2).flat_map(|s| (0..40).map(move |d| (s, d))) {
         for _ in 0..2000 {
-            let least = 1024 << disk.below(26);
-            let service_nanos = least + disk.below(least);
+            let least = 1024 << disk.random.below(26);
+            let service_nanos = least + disk.random.below(least);
             let (bytes, seek_sectors) = (512 << size, (1 << distance) / 2);
             predictor.record(&Completion { bytes, seek_sectors, service_nanos }).unwrap();
         }
@@ -184,10 +185,10 @@ fn a_queue_with_the_most_awkward_history_gets_its_suggestion_in_time() {
 
     let (mut queue, _) = disk.draw_a_queue(32);
     for request in &mut queue {
-        let sectors = 1 << disk.below(40);
-        request.first_sector = disk.below(sectors);
-        request.bytes = 512 << (2 * disk.below(8));
-        request.deadline = disk.below(160_000 * MILLISECOND);
+        let sectors = 1 << disk.random.below(40);
+        request.first_sector = disk.random.below(sectors);
+        request.bytes = 512 << (2 * disk.random.below(8));
+        request.deadline = disk.random.below(160_000 * MILLISECOND);
     }
     let marked = with_urgent(&queue, |position| position == 1);
     for queue in [&queue[..5], &queue, &marked] {

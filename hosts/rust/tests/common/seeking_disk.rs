@@ -1,48 +1,38 @@
 //! The simulated hard disk that suggestions are measured on.
 
+use super::{read, Random, MILLISECOND};
 use stet_deadlines::{Completion, Predictor, Request};
 
 const SECTORS: u64 = 1 << 31;
-pub const MILLISECOND: u64 = 1_000_000;
 
 pub fn end_of(request: &Request) -> u64 {
     request.first_sector + request.bytes.div_ceil(512)
 }
 
-pub struct Disk {
-    pub random_state: u64,
+pub struct SeekingDisk {
+    pub random: Random,
 }
 
-impl Disk {
-    pub fn below(&mut self, limit: u64) -> u64 {
-        self.random_state ^= self.random_state << 13;
-        self.random_state ^= self.random_state >> 7;
-        self.random_state ^= self.random_state << 17;
-        self.random_state % limit
+impl SeekingDisk {
+    pub fn new(seed: u64) -> SeekingDisk {
+        SeekingDisk { random: Random::new(seed) }
     }
 
     /// Returns a queue of reads, due from 10 ms up to 12 ms for each, and where the head is.
     pub fn draw_a_queue(&mut self, length: u64) -> (Vec<Request>, u64) {
-        let mut streams = [(); 4].map(|_| self.below(SECTORS));
+        let mut streams = [(); 4].map(|_| self.random.below(SECTORS));
         let queue = (0..length).map(|_| {
-            let (first_sector, bytes) = if self.below(10) < 4 {
-                let stream = &mut streams[self.below(4) as usize];
+            let (first_sector, bytes) = if self.random.below(10) < 4 {
+                let stream = &mut streams[self.random.below(4) as usize];
                 *stream += 256;
                 (*stream - 256, 128 << 10)
             } else {
-                (self.below(SECTORS), 4096 << (2 * self.below(2)))
+                (self.random.below(SECTORS), 4096 << (2 * self.random.below(2)))
             };
-            let deadline = 10 * MILLISECOND + self.below((12 * length - 10) * MILLISECOND);
-            Request {
-                first_sector,
-                bytes,
-                is_write: false,
-                deadline,
-                patience: 2000,
-                is_urgent: false,
-            }
+            let deadline = 10 * MILLISECOND + self.random.below((12 * length - 10) * MILLISECOND);
+            Request { bytes, ..read(first_sector, deadline) }
         });
-        (queue.collect(), self.below(SECTORS))
+        (queue.collect(), self.random.below(SECTORS))
     }
 
     pub fn serve(&mut self, queue: &[Request], mut head: u64) -> Vec<Completion> {
@@ -52,7 +42,7 @@ impl Disk {
             let mut service_nanos = 60_000 + 5 * request.bytes;
             if seek_sectors > 0 {
                 let travel = (300.0 * (seek_sectors as f64).sqrt()) as u64;
-                service_nanos += 500_000 + travel + self.below(8_330_000);
+                service_nanos += 500_000 + travel + self.random.below(8_330_000);
             }
             Completion { bytes: request.bytes, seek_sectors, service_nanos }
         });
