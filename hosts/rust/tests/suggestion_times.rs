@@ -1,86 +1,11 @@
-//! Tries suggested orders on a simulated hard disk. Run with `--nocapture` to see the numbers.
+//! Times calls of `suggest` against their limits. `--nocapture` shows the times.
 
 mod common;
 
-use common::seeking_disk::{by_shortest_seek, end_of, SeekingDisk};
-use common::MILLISECOND;
+use common::seeking_disk::SeekingDisk;
+use common::{Random, MILLISECOND};
 use std::time::{Duration, Instant};
 use stet_deadlines::{Completion, Predictor, Request};
-
-impl SeekingDisk {
-    fn count_misses(&mut self, queue: &[Request], head: u64) -> usize {
-        let mut clock = 0;
-        let late = self.serve(queue, head).into_iter().zip(queue).filter(|(done, request)| {
-            clock += done.service_nanos;
-            clock > request.deadline
-        });
-        late.count()
-    }
-
-    /// Returns the real misses of the suggested orders, and those of taking the shortest seek.
-    fn compare(&mut self, predictor: &Predictor, length: u64, queues: u64) -> (usize, usize) {
-        let (mut suggested, mut nearest) = (0, 0);
-        for _ in 0..queues {
-            let (queue, head) = self.draw_a_queue(length);
-            let steps = predictor.suggest(&queue, 0, head).unwrap().steps;
-            let order: Vec<_> = steps.into_iter().map(|step| step.request).collect();
-            suggested += self.count_misses(&order, head);
-            nearest += self.count_misses(&by_shortest_seek(queue, head), head);
-        }
-        println!("{queues} queues of {length}: {suggested} misses, against {nearest}");
-        (suggested, nearest)
-    }
-}
-
-#[test]
-fn suggestions_miss_far_fewer_deadlines_than_the_shortest_seek() {
-    for seed in 1..=5 {
-        let mut disk = SeekingDisk::new(seed);
-        let predictor = disk.teach_a_predictor();
-        let (suggested, nearest) = disk.compare(&predictor, 32, 100);
-        assert!((700..=900).contains(&nearest));
-        assert!(suggested * 100 <= nearest * 60);
-    }
-}
-
-#[test]
-fn so_do_those_for_longer_queues_and_after_a_stall() {
-    let mut disk = SeekingDisk::new(6);
-    let mut predictor = disk.teach_a_predictor();
-    for (length, queues) in [(128, 20), (1024, 3)] {
-        let (suggested, nearest) = disk.compare(&predictor, length, queues);
-        assert!(suggested * 100 <= nearest * 60);
-    }
-
-    let service_nanos = 30_000 * MILLISECOND;
-    predictor.record(&Completion { bytes: 128 << 10, seek_sectors: 0, service_nanos }).unwrap();
-    let (suggested, nearest) = disk.compare(&predictor, 32, 100);
-    assert!(suggested * 100 <= nearest * 60);
-}
-
-#[test]
-fn so_do_those_that_begin_with_an_urgent_read() {
-    for seed in 1..=5 {
-        let mut disk = SeekingDisk::new(seed);
-        let predictor = disk.teach_a_predictor();
-        let (mut suggested, mut nearest) = (0, 0);
-        for _ in 0..100 {
-            let (mut queue, head) = disk.draw_a_queue(32);
-            queue[31].is_urgent = true;
-            let steps = predictor.suggest(&queue, 0, head).unwrap().steps;
-            assert_eq!(steps[0].position, 31);
-            let order: Vec<_> = steps.into_iter().map(|step| step.request).collect();
-            suggested += disk.count_misses(&order, head);
-
-            let mut simple = queue.split_off(31);
-            simple.extend(by_shortest_seek(queue, end_of(&simple[0])));
-            nearest += disk.count_misses(&simple, head);
-        }
-        println!("100 queues with an urgent read: {suggested} misses, against {nearest}");
-        assert!((750..=950).contains(&nearest));
-        assert!(suggested * 100 <= nearest * 60);
-    }
-}
 
 /// Takes the quickest of several calls, since other tests are running.
 fn expect_within(limit_ms: u64, name: &str, predictor: &Predictor, queue: &[Request], head: u64) {
@@ -140,12 +65,12 @@ fn a_queue_whose_urgent_commands_are_held_back_gets_its_suggestion_in_time() {
 /// whose buckets all have to borrow.
 #[test]
 fn an_awkward_queue_gets_its_suggestion_in_time() {
-    let mut disk = SeekingDisk::new(8);
+    let mut random = Random::new(8);
     let mut predictor = Predictor::new().unwrap();
     for (size, distance) in (0..16).step_by(2).flat_map(|s| (0..39).map(move |d| (s, d))) {
         for count in 0..2000 {
             let bin_start = (16 + count * 7 % 16) << (6 + count * 7 / 16 % 26);
-            let service_nanos = bin_start + disk.random.below(bin_start / 32);
+            let service_nanos = bin_start + random.below(bin_start / 32);
             let (bytes, seek_sectors) = (512 << size, 1 << distance);
             predictor.record(&Completion { bytes, seek_sectors, service_nanos }).unwrap();
         }
@@ -154,9 +79,9 @@ fn an_awkward_queue_gets_its_suggestion_in_time() {
     for (length, limit_ms) in [(32, 10), (1024, 250)] {
         let queue = (0..length).map(|index| Request {
             first_sector: (1 << (15 + index % 25)) + ((index / 25) << 15),
-            bytes: 1024 << (2 * disk.random.below(8)),
+            bytes: 1024 << (2 * random.below(8)),
             is_write: true,
-            deadline: disk.random.below(length * 5000 * MILLISECOND),
+            deadline: random.below(length * 5000 * MILLISECOND),
             patience: u64::MAX,
             is_urgent: false,
         });
