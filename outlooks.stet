@@ -8,7 +8,7 @@ import ./typical_times { QueueNanos }
 pub data Outlook { cost: u64, nanos: QueueNanos }
 
 // For each overdue command, taking an eighth longer than the quickest order is as bad as one miss.
-// On the simulated disk, half or twice this does about as well.
+// On the seeking disk of the Rust tests, half or twice this does about as well.
 const cost_of_taking_twice_as_long = 8 * 10_000
 
 // Returns the index of the best outlook that costs `highest_cost` or less, or the first in a tie.
