@@ -117,7 +117,8 @@ fn Predictor.best_of_several(self, plain: [Step], start: Lineup) -> List<Step> f
   var times = TypicalTimes(@estimates)
   baselines = [copy plain] + @steps_for_each(simple_orders.all(start), start)
   steered = @steps_for_each(steered_orders.all(start, edit times), start)
-  best_candidate(baselines + steered, lowest_cost(baselines), start.queue, edit times)
+  highest_cost = lowest_cost(baselines)
+  best_candidate(baselines + steered, highest_cost, start.queue, edit times)
 }
 
 fn lowest_cost(candidates: [List<Step>]) -> u64 {
