@@ -1,5 +1,3 @@
-import arrays
-
 // Returns quantiles that are `slow` in `slow_count` cases of 1024, and otherwise `usual`.
 fn two_speeds(usual: u64, slow: u64, slow_count: Int) -> Quantiles {
   var quantiles = [usual; quantile_count]
@@ -25,9 +23,12 @@ test "every position goes on from each finish time once, and deals each quantile
   position: Size,
 ) {
   // A finish time's quotient by 1024 is where it started, and its remainder is its quantile.
-  var indexes = [u64(0); quantile_count]
-  for index in 0..quantile_count { indexes[index] = u64(index) }
-  var forecast = Forecast { finish_times: arrays.map(indexes, index => index * 1024) }
+  var indexes = [u64(0); quantile_count], forecast = Forecast(0)
+  for index in 0..quantile_count {
+    indexes[index] = u64(index)
+    forecast.finish_times[index] = u64(index) * 1024
+  }
+
   forecast.serve(indexes, position)
   expect forecast.finish_times.map(finish => finish / 1024).sorted() == indexes[..]
   expect forecast.finish_times.map(finish => finish % 1024).sorted() == indexes[..]
